@@ -7,6 +7,7 @@ pub type Length = Millimeters where 0 < it <= 10_000, "has to be above 0 and at 
 pub type Coordinate = Millimeters where -10_000 <= it <= 10_000
 
 pub type Nanometers = Int
+pub type Femtoseconds = Int
 
 // Returns a length as a number of millimeters, with only the decimal places that it needs.
 pub fn millimeters_text(length: Nanometers) -> Text {

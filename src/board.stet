@@ -1,0 +1,96 @@
+// One board: a pair, routed over a piece of cloth. Walking it gives the pair's skew.
+import vectors { Vec2 }
+import extra/space
+import ./laminate { Dk, Laminate }
+import ./route { Segment, Span }
+import ./stripline { Stripline }
+import ./totals { LegTiming, Totals }
+import ./units { Femtoseconds, Length, Nanometers }
+import ./weave { Weave }
+
+// `angle` is in degrees, counterclockwise from the warp to the route's x axis.
+pub data Board {
+  weave: Weave,
+  laminate: Laminate,
+  line: Stripline,
+  route: List<Segment>,
+  angle: F64,
+  step: Length,
+}
+
+// `side` is 1 on the left, as the signal travels, and -1 on the right.
+pub table Leg | label: Str | side: F64 {
+  p           | "P"        | 1.0
+  n           | "N"        | -1.0
+}
+
+// A segment in the cloth's axes, in nanometers. `left` leads from the centerline to the P leg.
+pub data Track { start: Vec2<F64>, direction: Vec2<F64>, left: Vec2<F64> }
+
+pub fn Board.track(self, segment: Segment) -> Track {
+  rotation = space.direction_from_degrees(@angle.floor_mod(360.0))
+  start = segment.from.position()
+  heading = (segment.to.position() - start).normalize() else panic("a segment has two ends")
+  direction = heading.rotate(rotation)
+  left = direction.perpendicular() * @line.leg_offset()
+  Track { start: start.rotate(rotation), direction, left }
+}
+
+// Returns where a leg is, at this distance along the segment.
+pub fn Track.position(self, leg: Leg, distance: F64) -> Vec2<F64> {
+  @start + @direction * distance + @left * leg.side
+}
+
+// What one leg meets in one step.
+pub data Reading { dk: Dk, ohms: F64, timing: LegTiming }
+
+// `start` is measured from the start of the route, and `skew` is the skew up to the step's end.
+pub data Step { start: Nanometers, length: Nanometers, p: Reading, n: Reading, skew: Femtoseconds }
+
+// Walks both legs, and passes each step to `visit` in order.
+pub fn Board.walk(self, visit: fn(Step)) -> Totals {
+  // No part of the route is left out or counted twice.
+  claim result.length == @route.sum(segment => segment.length)
+
+  var totals = Totals()
+  for at, segment in @route {
+    invariant totals.length == @route[..at].sum(done => done.length)
+
+    @walk_segment(segment, edit totals, visit)
+  }
+
+  totals
+}
+
+fn Board.walk_segment(self, segment: Segment, edit totals: Totals, visit: fn(Step)) {
+  claim totals.length == old totals.length + segment.length
+  claim totals.step_count == old totals.step_count + segment.step_count(@step)
+
+  track = @track(segment)
+  vacuum_ohms = @line.vacuum_ohms()
+  for index in 0..segment.step_count(@step) {
+    invariant totals.length == old totals.length + min(index * @step.units, segment.length)
+    invariant totals.step_count == old totals.step_count + index
+
+    span = segment.span(@step, index)
+    p_dk = @dk_at(track, :p, span)
+    n_dk = @dk_at(track, :n, span)
+    start = totals.length
+    timing = totals.add(span.length, stripline.slowness(p_dk), stripline.slowness(n_dk))
+    visit(Step {
+      start,
+      length: span.length,
+      p: Reading { dk: p_dk, ohms: stripline.ohms(vacuum_ohms, p_dk), timing: timing.p },
+      n: Reading { dk: n_dk, ohms: stripline.ohms(vacuum_ohms, n_dk), timing: timing.n },
+      skew: totals.skew,
+    })
+  }
+}
+
+// Returns the dielectric constant under a leg, in the middle of a step.
+fn Board.dk_at(self, track: Track, leg: Leg, span: Span) -> Dk {
+  claim min(@laminate.glass, @laminate.resin) <= result <= max(@laminate.glass, @laminate.resin)
+
+  middle = track.position(leg, F64(span.start) + F64(span.length) / 2.0)
+  @laminate.local_dk(@weave.glass_share(middle, @line.width))
+}

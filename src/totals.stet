@@ -1,0 +1,84 @@
+// Adds up the steps' delays in whole femtoseconds.
+//
+// Rounding each step by itself would lose the delay of a fine walk, so each leg carries what's left
+// of a femtosecond into its next step.
+import ./route { SegmentLength }
+import ./stripline { Slowness }
+import ./units { Femtoseconds, Nanometers }
+
+// A length in nanometers times a Slowness counts in these parts of a femtosecond.
+const parts = 1_000_000_000
+
+// The carry starts at a half, so that a total is rounded to the nearest femtosecond.
+const half = 500_000_000
+
+type Carry = Int where 0 <= it < parts
+
+// One leg's part in a step.
+pub data LegTiming { slowness: Slowness, delay: Femtoseconds }
+pub data Timing { length: SegmentLength, p: LegTiming, n: LegTiming }
+
+// `steps` is only there for the claims, so a walk of any length takes the same memory.
+pub type Totals {
+  pub readonly length: Nanometers = 0,
+  pub readonly step_count: Int = 0,
+  pub readonly p_delay: Femtoseconds = 0,
+  pub readonly n_delay: Femtoseconds = 0,
+  pub readonly skew: Femtoseconds = 0,
+  p_carry: Carry = half,
+  n_carry: Carry = half,
+  steps: ProofOnly<List<Timing>> = proof_only([]),
+}
+  claim @step_count == @steps.size and @length == @steps.sum(step => step.length)
+  claim @p_delay == @steps.sum(step => step.p.delay)
+  claim @n_delay == @steps.sum(step => step.n.delay)
+
+  // The skew is the sum of the steps' differences, and the difference of the legs' sums.
+  claim @skew == @steps.sum(step => step.p.delay - step.n.delay)
+  claim @skew == @p_delay - @n_delay
+
+  // However many steps there are, a total is within half a femtosecond of the unrounded one.
+  claim @p_delay * parts + @p_carry == half + @steps.sum(step => step.length * step.p.slowness)
+  claim @n_delay * parts + @n_carry == half + @steps.sum(step => step.length * step.n.slowness)
+
+pub fn Totals.new() -> Totals { Totals {} }
+
+// Adds a step, and returns its delays.
+pub fn Totals.add(edit self, length: SegmentLength, p: Slowness, n: Slowness) -> Timing {
+  claim @steps == old @steps + [result]
+  claim result.length == length and result.p.slowness == p and result.n.slowness == n
+
+  // Time never runs backward.
+  claim result.p.delay >= 0 and result.n.delay >= 0
+
+  timing = Timing {
+    length,
+    p: time_leg(length, p, edit @p_carry),
+    n: time_leg(length, n, edit @n_carry),
+  }
+
+  @length += length
+  @step_count += 1
+  @p_delay += timing.p.delay
+  @n_delay += timing.n.delay
+  @skew += timing.p.delay - timing.n.delay
+  @steps = proof_only(@steps + [timing])
+  timing
+}
+
+fn time_leg(length: SegmentLength, slowness: Slowness, edit carry: Carry) -> LegTiming {
+  due = carry + length * slowness
+  carry = due % parts
+  LegTiming { slowness, delay: due / parts }
+}
+
+test "steps that each take under a femtosecond still add up" {
+  var totals = Totals()
+  for _ in 0..1_000_000 { _ = totals.add(1, 6_700_600, 6_600_400) }
+  expect totals.p_delay == 6701 and totals.n_delay == 6600 and totals.skew == 101
+}
+
+test "the longest and slowest step fits" {
+  var totals = Totals()
+  expect totals.add(30_000_000_000, 110_000_000, 3_000_000).p.delay == 3_300_000_000
+}
