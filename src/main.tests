@@ -1,22 +1,78 @@
 // These tests run the real main on a simulated machine.
 import server/scenarios { CommandResult, run_command }
 
+const stack_up = "--pitch 0.5 --bundle-width 0.3 --glass 6 --resin 3 --width 0.1 --spacing 0.15"
+
 fn with_tool(scene: fn()) { scenarios.run(main, autostart: false, scene) }
+
+// An option here overrides the stack-up's.
+fn run(arguments: Str) -> CommandResult { run_command("{stack_up} {arguments}") }
 
 fn refusal(message: Str) -> CommandResult {
   CommandResult { exit_code: 2, stderr: "weave-skew: {message} (see --help)\n" }
 }
 
-test "each segment starts with a new step" with scenarios {
+// Returns the femtoseconds on the line of the summary that starts with `label`.
+fn printed_time(stdout: Str, label: Str) -> Int {
+  line = stdout.lines().first_where(each => each.starts_with(label)) else panic("no {label}")
+  (number, _) = line.trim_prefix(label).trim().cut(' ')
+  number.replace(".", "").to_int() else panic("{line} has no number")
+}
+
+test "each segment starts with a new step, and one material gives no skew" with scenarios {
   with_tool(() => {
-    expect run_command("--step 2 0,0 3,0 -1,3")
-      == CommandResult { stdout: "route: 8 mm in 5 steps\n" }
+    expect run("--glass 4 --resin 4 --step 2 0,0 3,0 -1,3").stdout.lines() == [
+      "route    8 mm in 5 steps",
+      "P delay  53.370 ps",
+      "N delay  53.370 ps",
+      "skew     0.000 ps (the legs arrive together)",
+    ]
+  })
+}
+
+test "the printed skew is the difference of the printed delays" (seed: u64, degrees: i8)
+    with scenarios {
+  with_tool(() => {
+    stdout = run("--seed {seed} --angle {degrees} 0,0 2,0 3,1").stdout
+    expect printed_time(stdout, "skew")
+      == printed_time(stdout, "P delay") - printed_time(stdout, "N delay")
+  })
+}
+
+test "the same options give the same answer, and each option changes it" with scenarios {
+  with_tool(() => {
+    usual = run("0,0 5,0")
+    expect run("0,0 5,0 --angle 0 --seed 1 --wander 0.05 --step 0.02") == usual
+    for change in [
+      "--pitch 0.6", "--bundle-width 0.2", "--glass 5", "--resin 2", "--width 0.2", "--spacing 0.2",
+      "--angle 3", "--seed 2", "--wander 0", "--step 0.5",
+    ] {
+      changed = run("0,0 5,0 {change}")
+      expect changed.exit_code == 0
+      expect printed_time(changed.stdout, "skew") != printed_time(usual.stdout, "skew")
+    }
   })
 }
 
 test "a route that goes nowhere is refused" with scenarios {
   with_tool(() => {
-    expect run_command(each("", "1,1", "1,1 1,1"))
+    expect run(each("", "1,1", "1,1 1,1"))
       == refusal("the route needs at least two different points")
+  })
+}
+
+test "a board that can't be built is refused" with scenarios {
+  with_tool(() => {
+    expect run("0,0 1,0 --bundle-width 0.6") == refusal("--bundle-width can't be more than --pitch")
+    expect run("0,0 1,0 --wander 0.6") == refusal("--wander has to be from 0 to --pitch")
+    expect run("0,0 1,0 --wander -0.1") == refusal("--wander has to be from 0 to --pitch")
+    expect run("0,0 1,0 --step 0") == refusal("--step: has to be above 0 and at most 10000 mm")
+    expect run("0,0 1,0 --resin 0.9") == refusal("--resin: has to be from 1 to 1000")
+    for angle in ["nan", "inf", "1e999"] {
+      expect run("0,0 1,0 --angle {angle}")
+        == refusal("--angle has to be a number, such as 0.5 or 1e-8")
+    }
+
+    expect run_command("0,0 1,0") == refusal("--pitch is needed")
   })
 }

@@ -1,0 +1,53 @@
+// The command line, and the board that it describes.
+import cli
+import ./board { Board }
+import ./laminate { Dk, Laminate }
+import ./route { Point }
+import ./stripline { Stripline }
+import ./units { Length, Millimeters }
+import ./weave { Cloth, Weave }
+
+// Works out how much a board's glass weave skews a differential pair. Lengths are in mm.
+pub data Options {
+  points: List<Point>,   // X,Y of each corner of the pair's centerline, in order
+  pitch: Length,         // from the center of one glass bundle to the next
+  bundle_width: Length,  // the width of a glass bundle
+  glass: Dk,             // the glass's dielectric constant
+  resin: Dk,             // the resin's dielectric constant
+  width: Length,         // the width of each trace
+  spacing: Length,       // the gap between the two traces
+  angle: F64 = 0.0,      // turns the route counterclockwise on the weave
+  seed: u64 = 1,         // chooses where the bundles lie and how they wander
+  wander: Millimeters?,  // the furthest that a bundle strays (a tenth of the pitch by default)
+  planes: Length = 0.3,  // the distance between the planes above and below the pair
+  step: Length = 0.02,   // the length of each step along the route
+}
+  where points.any(point => point != points[0]), "the route needs at least two different points",
+    bundle_width <= pitch, "--bundle-width can't be more than --pitch",
+    0 <= (wander else 0) <= pitch, "--wander has to be from 0 to --pitch"
+
+pub Options is cli.Cli {
+  points as "POINT",
+  pitch as "--pitch MM",
+  bundle_width as "--bundle-width MM",
+  glass as "--glass DK",
+  resin as "--resin DK",
+  width as "--width MM",
+  spacing as "--spacing MM",
+  angle as "--angle DEGREES",
+  wander as "--wander MM",
+  planes as "--planes MM",
+  step as "--step MM"
+}
+
+pub fn Options.board(self) -> Board {
+  wander = @wander else Millimeters.units(@pitch.units / 10)
+  Board {
+    weave: Weave(Cloth { pitch: @pitch, bundle_width: @bundle_width, wander }, @seed),
+    laminate: Laminate { glass: @glass, resin: @resin },
+    line: Stripline { width: @width, spacing: @spacing, planes: @planes },
+    route: route.segments(@points),
+    angle: @angle,
+    step: @step,
+  }
+}
