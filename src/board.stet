@@ -19,9 +19,9 @@ pub data Board {
 }
 
 // `side` is 1 on the left, as the signal travels, and -1 on the right.
-pub table Leg | label: Str | side: F64 {
-  p           | "P"        | 1.0
-  n           | "N"        | -1.0
+pub table Leg | label: Str     | side: F64 {
+  p           | "P, left leg"  | 1.0
+  n           | "N, right leg" | -1.0
 }
 
 // A segment in the cloth's axes, in nanometers. `left` leads from the centerline to the P leg.

@@ -1,5 +1,5 @@
 // These tests run the real main on a simulated machine.
-import server/scenarios { CommandResult, run_command }
+import server/scenarios { CommandResult, read_file, run_command }
 
 const stack_up = "--pitch 0.5 --bundle-width 0.3 --glass 6 --resin 3 --width 0.1 --spacing 0.15"
 
@@ -74,5 +74,29 @@ test "a board that can't be built is refused" with scenarios {
     }
 
     expect run_command("0,0 1,0") == refusal("--pitch is needed")
+  })
+}
+
+test "the plots go to skew.svg or the named file, and bear the printed skew" with scenarios {
+  with_tool(() => {
+    printed = run("0,0 5,0").stdout.lines()[3].trim_prefix("skew").trim()
+    svg = read_file("skew.svg") else panic("there are no plots")
+    expect svg.starts_with("<svg ") and svg.contains("<title>Glass weave skew: {printed}</title>")
+    expect run("0,0 5,0 {each("-o", "--out")} again.svg").exit_code == 0
+    expect read_file("again.svg") == svg
+  })
+}
+
+test "the planes change the plots but not the skew" with scenarios {
+  with_tool(() => {
+    expect run("0,0 5,0 --planes 0.5 -o far.svg") == run("0,0 5,0 -o near.svg")
+    expect read_file("far.svg") != read_file("near.svg")
+  })
+}
+
+test "plots that can't be saved are reported" with scenarios {
+  with_tool(() => {
+    message = "weave-skew: can't save the plots: \"missing/a.svg\": no such file or folder\n"
+    expect run("0,0 1,0 -o missing/a.svg") == CommandResult { exit_code: 1, stderr: message }
   })
 }

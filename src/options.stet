@@ -21,6 +21,7 @@ pub data Options {
   wander: Millimeters?,  // the furthest that a bundle strays (a tenth of the pitch by default)
   planes: Length = 0.3,  // the distance between the planes above and below the pair
   step: Length = 0.02,   // the length of each step along the route
+  out: cli.File?,        // where to save the plots (skew.svg by default)
 }
   where points.any(point => point != points[0]), "the route needs at least two different points",
     bundle_width <= pitch, "--bundle-width can't be more than --pitch",
@@ -37,7 +38,8 @@ pub Options is cli.Cli {
   angle as "--angle DEGREES",
   wander as "--wander MM",
   planes as "--planes MM",
-  step as "--step MM"
+  step as "--step MM",
+  out as "-o --out FILE"
 }
 
 pub fn Options.board(self) -> Board {

@@ -1,0 +1,122 @@
+// The SVG file: what it records of a walk, and how it's laid out.
+import markup
+import vectors { vec2 }
+import ./board { Board, Leg, Reading, Step }
+import ./chart { Chart, Frame, Series, label }
+import ./profile { Profile, Stretch }
+import ./route
+import ./summary
+import ./units { Femtoseconds }
+
+const style: Html = embed "style.html"
+
+const picture_width = 1200
+const picture_height = 980
+const left = 64.0
+const route_columns = 720
+
+// An axis spans at least `least_span`.
+table Quantity | title: Str              | least_span: F64 {
+  ohms         | "Odd-mode impedance, Ω" | 1.0
+  delay        | "Delay, ps/mm"          | 0.1
+  dk           | "Dielectric constant"   | 0.1
+}
+
+fn Quantity.of_reading(self, reading: Reading) -> F64 {
+  match self {
+    :ohms => reading.ohms
+    :delay => F64(reading.timing.slowness) / 1e6
+    :dk => F64(reading.dk)
+  }
+}
+
+// One quantity, for both legs.
+type Plot { quantity: Quantity, p: Profile, n: Profile }
+
+fn plots_over(stretch: Stretch, columns: Size) -> List<Plot> {
+  empty = Profile(stretch, columns)
+  Quantity.all.map(quantity => Plot { quantity, p: empty, n: empty })
+}
+
+fn Plot.add(edit self, stretch: Stretch, step: Step) {
+  p = @quantity.of_reading(step.p)
+  n = @quantity.of_reading(step.n)
+  @p.add(stretch, p, p)
+  @n.add(stretch, n, n)
+}
+
+fn Plot.series(self) -> [Series; 2] {
+  [Series { class: "p", profile: @p }, Series { class: "n", profile: @n }]
+}
+
+pub type Figure { plots: List<Plot>, skews: Profile, skew: Femtoseconds = 0 }
+
+pub fn Figure.new(board: Board) -> Figure {
+  whole = Stretch { from: 0, to: route.total_length(board.route) }
+  Figure { plots: plots_over(whole, route_columns), skews: Profile(whole, route_columns) }
+}
+
+// Records the next step of the walk.
+pub fn Figure.add(edit self, step: Step) {
+  stretch = Stretch { from: step.start, to: step.start + step.length }
+  for edit plot in @plots { plot.add(stretch, step) }
+  @skews.add(stretch, F64(@skew) / 1e3, F64(step.skew) / 1e3)
+  @skew = step.skew
+}
+
+fn row_frame(row: Int) -> Frame {
+  Frame { left, top: 130.0 + F64(row) * 205.0, width: F64(route_columns), height: 150.0 }
+}
+
+// Draws the figure, once it has every step.
+pub fn Figure.svg(self, board: Board) -> Text {
+  title = "Glass weave skew: {summary.skew_text(@skew)}"
+  var body = header(title)
+
+  // A leg meets a bundle once in a pitch along the weave, and once in 1.4 on the diagonal.
+  ripple = 2 * board.weave.cloth.pitch.units
+  for row, plot in @plots {
+    frame = row_frame(row)
+    values = chart.value_axis(plot.series(), plot.quantity.least_span)
+    body.add(frame.heading(plot.quantity.title))
+    body.add(Chart { frame, values }.draw(plot.series(), ripple))
+  }
+
+  body.add(@skew_chart(row_frame(@plots.size)))
+  document: Html = """
+    <svg xmlns="http://www.w3.org/2000/svg" viewBox="0 0 {picture_width} {picture_height}">
+    <title>{title}</title>
+    {style}<rect width="100%" height="100%" fill="white"/>
+    {body}</svg>
+
+    """
+  document.xml()
+}
+
+fn Figure.skew_chart(self, frame: Frame) -> Html {
+  series = [Series { class: "skew", profile: @skews }]
+  var svg = frame.heading("Skew so far, P minus N, ps")
+  svg.add(Chart { frame, values: chart.value_axis(series, 0.02) }.draw(series, none))
+  svg.add(
+    label(
+      "note middle",
+      frame.left + frame.width / 2.0,
+      frame.top + frame.height + 36.0,
+      "Distance along the route, mm",
+    )
+  )
+  svg
+}
+
+fn header(title: Str) -> Html {
+  var svg = label("title", left, 42.0, title)
+  for index, leg in Leg.all {
+    x = left + F64(index) * 130.0
+    svg.add(chart.polyline("line {leg.name}", [vec2(x, 66.0), vec2(x + 22.0, 66.0)]))
+    svg.add(label("note", x + 28.0, 70.0, leg.label))
+  }
+
+  note = "Pale bands hold every step. The lines over them are running means."
+  svg.add(label("note", left + 260.0, 70.0, note))
+  svg
+}

@@ -1,0 +1,40 @@
+import ./laminate { Laminate }
+import ./route { Point }
+import ./stripline { Stripline }
+import ./weave { Cloth, Weave }
+
+fn sample_board(seed: u64) -> Board {
+  Board {
+    weave: Weave(Cloth { pitch: 0.5, bundle_width: 0.3, wander: 0.05 }, seed),
+    laminate: Laminate { glass: 6, resin: 3 },
+    line: Stripline { width: 0.1, spacing: 0.15, planes: 0.3 },
+    route: route.segments([Point { x: 0, y: 0 }, Point { x: 6, y: 0 }, Point { x: 6, y: 1.2 }]),
+    angle: 2.0,
+    step: 0.01,
+  }
+}
+
+test "each plot shows its own quantity for its own leg" {
+  // This route has one step for each column.
+  board = sample_board(u64(each(0..3)))
+  var figure = Figure(board), steps = List<Step>()
+  totals = board.walk(step => {
+    figure.add(step)
+    steps.push(step)
+  })
+
+  expect figure.plots.map(plot => plot.quantity) == [:ohms, :delay, :dk]
+  expect figure.plots[0].p.highs() == steps.map(step => step.p.ohms)
+  expect figure.plots[0].n.highs() == steps.map(step => step.n.ohms)
+  expect figure.plots[2].p.highs() == steps.map(step => F64(step.p.dk))
+  expect figure.plots[2].n.highs() == steps.map(step => F64(step.n.dk))
+
+  // The area under a leg's delay plot is its total delay. A column is 0.01 mm, and a ps 1000 fs.
+  expect (figure.plots[1].p.means().sum() * 10.0).is_near(F64(totals.p_delay), 0.51)
+  expect (figure.plots[1].n.means().sum() * 10.0).is_near(F64(totals.n_delay), 0.51)
+
+  for at, mean in figure.skews.means() {
+    before = if at == 0 { 0 } else { steps[at - 1].skew }
+    expect mean.is_near(F64(before + steps[at].skew) / 2000.0, 1e-9)
+  }
+}
