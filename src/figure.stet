@@ -3,6 +3,7 @@ import markup
 import vectors { vec2 }
 import ./board { Board, Leg, Reading, Step }
 import ./chart { Chart, Frame, Series, label }
+import ./close_up { CloseUp }
 import ./profile { Profile, Stretch }
 import ./route
 import ./summary
@@ -11,9 +12,11 @@ import ./units { Femtoseconds }
 const style: Html = embed "style.html"
 
 const picture_width = 1200
-const picture_height = 980
+const picture_height = 1210
 const left = 64.0
 const route_columns = 720
+const close_left = 844.0
+const close_columns = 328
 
 // An axis spans at least `least_span`.
 table Quantity | title: Str              | least_span: F64 {
@@ -49,29 +52,53 @@ fn Plot.series(self) -> [Series; 2] {
   [Series { class: "p", profile: @p }, Series { class: "n", profile: @n }]
 }
 
-pub type Figure { plots: List<Plot>, skews: Profile, skew: Femtoseconds = 0 }
+// `plots` cover the whole route, and `close_plots` the part that's in the close-up.
+pub type Figure {
+  plots: List<Plot>,
+  close_up: CloseUp,
+  close_plots: List<Plot>,
+  skews: Profile,
+  skew: Femtoseconds = 0,
+}
 
 pub fn Figure.new(board: Board) -> Figure {
   whole = Stretch { from: 0, to: route.total_length(board.route) }
-  Figure { plots: plots_over(whole, route_columns), skews: Profile(whole, route_columns) }
+  view = CloseUp(board)
+  Figure {
+    plots: plots_over(whole, route_columns),
+    close_up: view,
+    close_plots: plots_over(view.stretch, close_columns),
+    skews: Profile(whole, route_columns),
+  }
 }
 
 // Records the next step of the walk.
 pub fn Figure.add(edit self, step: Step) {
   stretch = Stretch { from: step.start, to: step.start + step.length }
   for edit plot in @plots { plot.add(stretch, step) }
+  for edit plot in @close_plots { plot.add(stretch, step) }
   @skews.add(stretch, F64(@skew) / 1e3, F64(step.skew) / 1e3)
   @skew = step.skew
 }
 
 fn row_frame(row: Int) -> Frame {
-  Frame { left, top: 130.0 + F64(row) * 205.0, width: F64(route_columns), height: 150.0 }
+  Frame { left, top: 376.0 + F64(row) * 205.0, width: F64(route_columns), height: 150.0 }
+}
+
+// The top row, which has pictures in place of plots.
+const picture_frame = Frame { left, top: 116.0, width: F64(route_columns), height: 215.0 }
+
+// Returns the frame in the right-hand column of the same row.
+fn beside(frame: Frame) -> Frame {
+  Frame { ..frame, left: close_left, width: F64(close_columns) }
 }
 
 // Draws the figure, once it has every step.
 pub fn Figure.svg(self, board: Board) -> Text {
   title = "Glass weave skew: {summary.skew_text(@skew)}"
   var body = header(title)
+  body.add(beside(picture_frame).heading("Close-up of the pair on the glass"))
+  body.add(@close_up.draw(board, beside(picture_frame)))
 
   // A leg meets a bundle once in a pitch along the weave, and once in 1.4 on the diagonal.
   ripple = 2 * board.weave.cloth.pitch.units
@@ -80,6 +107,8 @@ pub fn Figure.svg(self, board: Board) -> Text {
     values = chart.value_axis(plot.series(), plot.quantity.least_span)
     body.add(frame.heading(plot.quantity.title))
     body.add(Chart { frame, values }.draw(plot.series(), ripple))
+    body.add(beside(frame).heading("{plot.quantity.title} (close-up)"))
+    body.add(Chart { frame: beside(frame), values }.draw(@close_plots[row].series(), none))
   }
 
   body.add(@skew_chart(row_frame(@plots.size)))

@@ -15,4 +15,8 @@ text { font: 13px sans-serif; fill: #24292f }
 .line { fill: none; stroke: currentColor; stroke-width: 1.8; stroke-linejoin: round }
 .line.n { stroke-opacity: 0.8 }
 .band { fill: currentColor; stroke: currentColor; stroke-linejoin: round; opacity: 0.18 }
+.resin { fill: #fdf3d8 }
+.bundle { fill: none; stroke: #2b8a7e; stroke-opacity: 0.3 }
+.fine-cloth { fill: #2b8a7e; fill-opacity: 0.3 }
+.trace { stroke: currentColor; stroke-opacity: 0.85 }
 </style>
