@@ -6,8 +6,9 @@ import ./chart { Chart, Frame, Series, label }
 import ./close_up { CloseUp }
 import ./profile { Profile, Stretch }
 import ./route
+import ./route_map
 import ./summary
-import ./units { Femtoseconds }
+import ./units { Femtoseconds, Millimeters, millimeters_text }
 
 const style: Html = embed "style.html"
 
@@ -97,6 +98,8 @@ fn beside(frame: Frame) -> Frame {
 pub fn Figure.svg(self, board: Board) -> Text {
   title = "Glass weave skew: {summary.skew_text(@skew)}"
   var body = header(title)
+  body.add(picture_frame.heading("Route, and the weave's direction"))
+  body.add(route_map.draw(board, @close_up.stretch, picture_frame))
   body.add(beside(picture_frame).heading("Close-up of the pair on the glass"))
   body.add(@close_up.draw(board, beside(picture_frame)))
 
@@ -112,6 +115,7 @@ pub fn Figure.svg(self, board: Board) -> Text {
   }
 
   body.add(@skew_chart(row_frame(@plots.size)))
+  body.add(inputs(board, beside(row_frame(@plots.size))))
   document: Html = """
     <svg xmlns="http://www.w3.org/2000/svg" viewBox="0 0 {picture_width} {picture_height}">
     <title>{title}</title>
@@ -147,5 +151,33 @@ fn header(title: Str) -> Html {
 
   note = "Pale bands hold every step. The lines over them are running means."
   svg.add(label("note", left + 260.0, 70.0, note))
+  svg
+}
+
+fn length_text(length: Millimeters) -> Text { "{millimeters_text(length.units)} mm" }
+
+// Lists the options, so that a saved picture says which board it shows.
+fn inputs(board: Board, frame: Frame) -> Html {
+  cloth = board.weave.cloth
+  rows: List<(Str, Text)> = [
+    ("Weave pitch", length_text(cloth.pitch)),
+    ("Bundle width", length_text(cloth.bundle_width)),
+    ("Wander", length_text(cloth.wander)),
+    ("Glass, resin", "{F64(board.laminate.glass)}, {F64(board.laminate.resin)}"),
+    ("Trace width", length_text(board.line.width)),
+    ("Trace spacing", length_text(board.line.spacing)),
+    ("Between planes", length_text(board.line.planes)),
+    ("Angle", "{board.angle}°"),
+    ("Step", length_text(board.step)),
+    ("Seed", "{board.weave.seed}"),
+  ]
+
+  var svg = frame.heading("Inputs")
+  for index, (name, value) in rows {
+    y = frame.top + 14.0 + F64(index) * 19.0
+    svg.add(label("note", frame.left, y, name))
+    svg.add(label("value", frame.left + 130.0, y, value))
+  }
+
   svg
 }

@@ -100,3 +100,15 @@ test "plots that can't be saved are reported" with scenarios {
     expect run("0,0 1,0 -o missing/a.svg") == CommandResult { exit_code: 1, stderr: message }
   })
 }
+
+test "the picture lists the inputs" with scenarios {
+  with_tool(() => {
+    _ = run("0,0 1,0 --planes 0.4 --angle -7.5 --seed 42")
+    svg = read_file("skew.svg") else panic("there are no plots")
+    values = svg.lines().filter(line => line.contains("class='value'"))
+    expect values.map(line => Text(line.split('>').list()[1].trim_suffix("</text"))) == [
+      "0.5 mm", "0.3 mm", "0.05 mm", "6, 3", "0.1 mm", "0.15 mm", "0.4 mm", "-7.5°", "0.02 mm",
+      "42",
+    ]
+  })
+}

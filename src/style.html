@@ -6,6 +6,7 @@ text { font: 13px sans-serif; fill: #24292f }
 .tick { font-size: 11px }
 .middle { text-anchor: middle }
 .end { text-anchor: end }
+.halo { stroke: white; stroke-width: 5; stroke-linejoin: round; paint-order: stroke }
 .p { color: #d9480f }
 .n { color: #1864ab }
 .skew { color: #5f3dc4 }
@@ -19,4 +20,5 @@ text { font: 13px sans-serif; fill: #24292f }
 .bundle { fill: none; stroke: #2b8a7e; stroke-opacity: 0.3 }
 .fine-cloth { fill: #2b8a7e; fill-opacity: 0.3 }
 .trace { stroke: currentColor; stroke-opacity: 0.85 }
+.ring { fill: none; stroke: #57606a }
 </style>

@@ -23,14 +23,14 @@ pub type Thread = warp | fill
 // One layer of bundles that run side by side. With no wander, bundle 0 would lie at `offset`.
 type Layer { offset: F64, noise: perlin.Noise }
 
-pub type Weave { pub readonly cloth: Cloth, warp: Layer, fill: Layer }
+pub type Weave { pub readonly cloth: Cloth, pub readonly seed: u64, warp: Layer, fill: Layer }
 
 // Lays the cloth of one board. The seed chooses where it falls, as well as how it wanders.
 pub fn Weave.new(cloth: Cloth, seed: u64) -> Weave {
   var rng = random.new(seed)
   warp = random_layer(cloth, edit rng)
   fill = random_layer(cloth, edit rng)
-  Weave { cloth, warp, fill }
+  Weave { cloth, seed, warp, fill }
 }
 
 fn random_layer(cloth: Cloth, edit rng: random.Rng) -> Layer {
