@@ -44,16 +44,14 @@ pub fn value_axis(series: [Series], least_span: F64) -> Axis {
 
 pub data Chart { frame: Frame, values: Axis }
 
-// Draws series that cover the same stretch. Given a ripple's period, it draws each one's range as a
-// pale band, and its trend as a line. Otherwise it draws just the values.
+// Draws series that cover the same stretch. Each has a pale band for its range, and a line for its
+// mean. Given a ripple's period, the line smooths that away.
 pub fn Chart.draw(self, series: [Series], ripple: Nanometers?) -> Html {
   stretch = series[0].profile.stretch
   var svg = @grid(Axis { low: F64(stretch.from) / 1e6, high: F64(stretch.to) / 1e6 })
-  if ripple is not none {
-    for each in series {
-      outline = @points(each.profile.highs()) + @points(each.profile.lows()).reversed()
-      svg.add("<polygon class='band {each.class}' points='{points_text(outline)}'/>\n")
-    }
+  for each in series {
+    outline = @points(each.profile.highs()) + @points(each.profile.lows()).reversed()
+    svg.add("<polygon class='band {each.class}' points='{points_text(outline)}'/>\n")
   }
 
   for each in series {

@@ -24,7 +24,8 @@ test "a line passes through its values, as the ticks label them" {
 
 test "a band runs from each column's lowest value to its highest" {
   profile = sample_profile()
-  svg = sample_chart.draw([Series { class: "n", profile }], 1).into_text()
+  ripple: Nanometers? = each(none, some(1))
+  svg = sample_chart.draw([Series { class: "n", profile }], ripple).into_text()
   expect svg.contains("class='band n' points='150.0,110.0 250.0,50.0 250.0,50.0 150.0,150.0'")
 }
 
