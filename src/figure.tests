@@ -38,3 +38,15 @@ test "each plot shows its own quantity for its own leg" {
     expect mean.is_near(F64(before + steps[at].skew) / 2000.0, 1e-9)
   }
 }
+
+test "the close-up's plots hold just the steps in its picture" {
+  board = sample_board(u64(each(0..3)))
+  var figure = Figure(board), shown = List<F64>()
+  _ = board.walk(step => {
+    figure.add(step)
+    if 1_000_000 <= step.start < 5_000_000 { shown.push(step.n.ohms) }
+  })
+
+  mean = figure.close_plots[0].n.means().sum() / F64(close_columns)
+  expect mean.is_near(shown.sum() / F64(shown.size), 1e-9)
+}

@@ -1,8 +1,55 @@
 #!/bin/sh
-# Runs the built program, $PROGRAM, in an empty folder.
+# Runs the built program, $PROGRAM, in an empty folder: on a usual board, a long route and the
+# extremes of every option.
 set -eu
 
 stack_up='--pitch 0.42 --bundle-width 0.25 --glass 6.1 --resin 3 --width 0.1 --spacing 0.12'
 
-"$PROGRAM" $stack_up 0,0 100,0 > out
-grep -qx 'route    100 mm in 5,000 steps' out
+# Prints the femtoseconds on one line of the summary.
+femtoseconds() {
+  sed -n "s/^$1  *\(-\{0,1\}[0-9]*\)\.\([0-9]*\) ps.*/\1\2/p" out | sed 's/^\(-\{0,1\}\)0*\([0-9]\)/\1\2/'
+}
+
+# Runs the program, and checks that its numbers agree and that its picture is whole and small.
+run() {
+  echo "running with $*"
+  rm -f skew.svg
+  "$PROGRAM" $stack_up "$@" > out
+  [ "$(femtoseconds skew)" -eq $(($(femtoseconds 'P delay') - $(femtoseconds 'N delay'))) ]
+  [ "$(tail -n 1 skew.svg)" = '</svg>' ]
+  [ "$(wc -c < skew.svg)" -lt 1000000 ]
+  if grep -qiE '\b(nan|inf|infinity)\b' skew.svg; then exit 1; fi
+}
+
+# The example in README.md, which gives the same output every time.
+run --angle 1 0,0 60,0 75,15 110,15
+cat > expected <<END
+route    116.213203 mm in 5,811 steps
+P delay  791.486 ps
+N delay  797.234 ps
+skew     -5.748 ps (N arrives later)
+END
+diff expected out
+mv skew.svg first.svg
+run --angle 1 0,0 60,0 75,15 110,15
+cmp first.svg skew.svg
+
+# The longest segment, and a route with many corners.
+run -10000,-10000 10000,10000
+grep -qx 'route    28284.271247 mm in 1,414,214 steps' out
+run $(seq 0 5000 | awk '{ print $1 / 10 "," $1 % 2 }')
+
+# The smallest and largest values of each option.
+least=0.000001
+run 0,0 0,$least
+run --step $least 0,0 0.1,0
+run --step 10000 --glass 1000 --resin 1000 -10000,-10000 10000,10000
+run --glass 1 --resin 1000 --wander 0.42 --bundle-width 0.42 0,0 10,0
+run --pitch $least --bundle-width $least --width $least --spacing $least 9999,9999 10000,10000
+run --pitch 10000 --bundle-width $least --wander 10000 0,0 10,0
+run --pitch 10000 --bundle-width 10000 --width 10000 --spacing 10000 --planes $least 0,0 10,0
+run --width $least --spacing 10000 --planes 10000 0,0 10,0
+run --angle -1e300 --seed 18446744073709551615 0,0 10,0 0,0
+
+# The plots can be thrown away.
+"$PROGRAM" $stack_up -o /dev/null 0,0 1,0 | grep -q '^skew '
