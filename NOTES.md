@@ -12,3 +12,15 @@
 3. The skew that I'm told is the sum of the steps' delay differences, and is also the difference of the two legs' total delays, to the femtosecond.
 4. A fine step doesn't round my delay or my skew away.
 5. The same options and seed always give me the same board, numbers and picture.
+
+## Other rules
+- Numbers other than the angle and the seed have at most 6 decimal places. A segment's length is rounded to the nearest nanometer, and a delay per length to the nearest femtosecond per meter.
+- Lengths are at most 10 m, coordinates are within 10 m of the origin, and dielectric constants are from 1 to 1000. That keeps a step's delay within 64 bits.
+- The resin's constant may be higher than the glass's.
+- A bundle can't be wider than the pitch, or wander further than the pitch. Bundles that wander into each other fill their layer and no more.
+- A route needs two different points. A point that repeats the one before it is ignored.
+- The route turns about its 0,0, so moving a route moves it on the cloth.
+- A step takes its values from its midpoint. What's left of a femtosecond is carried into that leg's next step.
+- There's no limit on the number of steps. Memory stays the same, and time grows with the steps and with the number of bundles under a trace.
+- The close-up shows the middle of the longest segment. The grid on the route's map shows the weave's direction, and not its pitch.
+- A wrong command line exits with 2. If the plots can't be saved, it exits with 1 and prints no skew.
