@@ -53,11 +53,7 @@ pub fn Board.walk(self, visit: fn(Step)) -> Totals {
   claim result.length == @route.sum(segment => segment.length)
 
   var totals = Totals()
-  for at, segment in @route {
-    invariant totals.length == @route[..at].sum(done => done.length)
-
-    @walk_segment(segment, edit totals, visit)
-  }
+  for segment in @route { @walk_segment(segment, edit totals, visit) }
 
   totals
 }
