@@ -54,6 +54,17 @@ test "the same options give the same answer, and each option changes it" with sc
   })
 }
 
+test "an option that's left out has the default that README.md gives" with scenarios {
+  with_tool(() => {
+    // The planes show only in the plots. A second pitch tells a tenth of it from a fixed wander.
+    (pitch, wander) = each(("0.5", "0.05"), ("0.42", "0.042"))
+    defaults = "--angle 0 --seed 1 --wander {wander} --planes 0.3 --step 0.02 -o given.svg"
+    expect run("0,0 5,0 --pitch {pitch}") == run("0,0 5,0 --pitch {pitch} {defaults}")
+    svg = read_file("skew.svg") else panic("there are no plots")
+    expect read_file("given.svg") == svg
+  })
+}
+
 test "a route that goes nowhere is refused" with scenarios {
   with_tool(() => {
     expect run(each("", "1,1", "1,1 1,1"))
