@@ -1,7 +1,7 @@
 import vectors { vec2 }
 import ./route { Point }
 import ./units { Millimeters }
-import ./weave { Cloth }
+import ./weave { Cloth, Thread }
 
 const straight = Cloth { pitch: 0.5, bundle_width: 0.3, wander: 0 }
 const wandering = Cloth { ..straight, wander: 0.05 }
@@ -26,9 +26,9 @@ fn run_of(length: Millimeters, y: Millimeters) -> List<Point> {
   [Point { x: 0, y }, Point { x: length, y }]
 }
 
-// Returns where the first of the warp's bundles lies, if it doesn't wander.
-fn first_bundle(seed: u64) -> Millimeters {
-  center = Weave(straight, seed).centerline(:warp, 0, 0.0)
+// Returns where the first of a thread's bundles lies, if it doesn't wander.
+fn first_bundle(seed: u64, thread: Thread = :warp) -> Millimeters {
+  center = Weave(straight, seed).centerline(thread, 0, 0.0)
   Millimeters.units(center.round().to_int() else panic("it's within a pitch of 0"))
 }
 
@@ -58,6 +58,27 @@ test "the leg that's over a bundle is the slower one" (seed: u64) {
   expect (board_of(straight, seed, run_of(10, center - 0.125)).skew() - 11_702).abs() <= 2
   expect (board_of(straight, seed, run_of(10, center + 0.125)).skew() + 11_702).abs() <= 2
   expect board_of(straight, seed, run_of(10, center)).skew().abs() <= 1
+}
+
+test "each step is read at its own middle, even a shortened one" (seed: u64) {
+  // P runs along a bundle, and N between two. The first step's middle is between two of the bundles
+  // that cross them. The second's is on one, but would be between two if that step were as long.
+  x = first_bundle(seed, :fill) - 0.25
+  y = first_bundle(seed, :warp) - 0.125
+  board = Board {
+    ..board_of(straight, seed, [Point { x, y }, Point { x: x + 1.5, y }]),
+    line: Stripline { width: 0.0001, spacing: 0.2499, planes: 0.3 },
+    step: 1,
+  }
+
+  var steps = List<Step>()
+  totals = board.walk(step => steps.push(step))
+  expect steps.map(step => step.length) == [1_000_000, 500_000]
+  expect steps.map(step => F64(step.p.dk)) == [4.5, 6.0]
+  expect steps.map(step => F64(step.n.dk)) == [3.0, 4.5]
+
+  // (√4.5 + √6 / 2) mm and (√3 + √4.5 / 2) mm, over the speed of light.
+  expect totals.p_delay == 11_161 and totals.n_delay == 9315
 }
 
 test "an angle to the weave takes most of the skew away" {
