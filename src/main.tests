@@ -1,5 +1,6 @@
 // These tests run the real main on a simulated machine.
 import server/scenarios { CommandResult, read_file, run_command }
+import ./model { Choices, Design }
 
 const stack_up = "--pitch 0.5 --bundle-width 0.3 --glass 6 --resin 3 --width 0.1 --spacing 0.15"
 
@@ -37,6 +38,34 @@ test "the printed skew is the difference of the printed delays" (seed: u64, degr
     expect printed_time(stdout, "skew")
       == printed_time(stdout, "P delay") - printed_time(stdout, "N delay")
   })
+}
+
+fn expect_model_summary(design: Design) {
+  stdout = run_command(design.command_line()).stdout
+  pieces = design.pieces()
+  length = F64(pieces[pieces.size - 1].to) / 1e6
+  expect stdout.lines()[0] == "route    {length} mm in {pieces.size.with_noun("step", "steps")}"
+
+  var p = 0.0, n = 0.0
+  for piece in pieces {
+    p += piece.p.delay * piece.millimeters() * 1000.0
+    n += piece.n.delay * piece.millimeters() * 1000.0
+  }
+
+  // The command rounds a total to a femtosecond, and the share of glass and the constant to a
+  // millionth. The last two can move a delay by this many femtoseconds in a millimeter.
+  drift = 0.001 * ((design.glass - design.resin).abs() + 2.0)
+  expect F64(printed_time(stdout, "P delay")).is_near(p, 0.5 + drift * length)
+  expect F64(printed_time(stdout, "N delay")).is_near(n, 0.5 + drift * length)
+  expect F64(printed_time(stdout, "skew")).is_near(p - n, 1.0 + 2.0 * drift * length)
+}
+
+test "README's example gives the plain model's numbers" with scenarios {
+  with_tool(() => expect_model_summary(model.readme_design()))
+}
+
+test "any design gives the plain model's numbers" (choices: Choices) with scenarios {
+  with_tool(() => expect_model_summary(choices.design()))
 }
 
 test "the same options give the same answer, and each option changes it" with scenarios {

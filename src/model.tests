@@ -1,0 +1,183 @@
+// A slow, plain version of the whole calculation, in floats and millimeters, for tests to compare
+// the command with. It takes just two things from the program, and their own tests check them:
+// where a bundle's centerline is, and the pair's impedance in a vacuum.
+import ./stripline { Stripline }
+import ./units { Millimeters }
+import ./weave { Cloth, Thread, Weave }
+
+pub const light_mm_per_ps = 0.299792458
+
+// Sizes are in microns.
+pub data Design {
+  pitch: Int,
+  bundle_width: Int,
+  wander: Int,
+  glass: F64,
+  resin: F64,
+  width: Int,
+  spacing: Int,
+  planes: Int,
+  angle: F64,
+  seed: u64,
+  step: Int,
+  points: List<(Int, Int)>,
+}
+
+pub fn readme_design() -> Design {
+  Design {
+    pitch: 420,
+    bundle_width: 250,
+    wander: 42,
+    glass: 6.1,
+    resin: 3.0,
+    width: 100,
+    spacing: 120,
+    planes: 300,
+    angle: 1.0,
+    seed: 1,
+    step: 20,
+    points: [(0, 0), (60_000, 0), (75_000, 15_000), (110_000, 15_000)],
+  }
+}
+
+pub type Microns = Int where 50 <= it <= 1000
+pub type Percent = Int where 1 <= it <= 100
+pub type Quarters = Int where 4 <= it <= 48
+pub type Tenths = Int where -20 <= it <= 20
+pub type Corners = List<(Tenths, Tenths)> where it.size <= 3
+
+// What a test generates, to get a design that's valid and quick to walk.
+pub data Choices {
+  pitch: Microns,
+  bundle_width: Percent,
+  wander: Percent,
+  glass: Quarters,
+  resin: Quarters,
+  width: Microns,
+  spacing: Microns,
+  planes: Microns,
+  angle: i16,
+  seed: u64,
+  step: Microns,
+  start: (Tenths, Tenths),
+  corners: Corners,
+}
+
+pub fn Choices.design(self) -> Design {
+  var points = List<(Int, Int)>()
+  for (x, y) in [@start] + @corners { points.push((x * 100, y * 100)) }
+
+  // No corner is this far out, so the route goes somewhere.
+  points.push((2100, 0))
+  Design {
+    pitch: @pitch,
+    bundle_width: (@pitch * @bundle_width).ceil_div(100),
+    wander: @pitch * @wander / 100,
+    glass: F64(@glass) / 4.0,
+    resin: F64(@resin) / 4.0,
+    width: @width,
+    spacing: @spacing,
+    planes: @planes,
+    angle: F64(@angle) / 4.0,
+    seed: @seed,
+    step: @step,
+    points,
+  }
+}
+
+fn mm(microns: Int) -> F64 { F64(microns) / 1000.0 }
+fn exact_mm(microns: Int) -> Millimeters { Millimeters.units(microns * 1000) }
+fn whole(number: F64) -> Int { number.round().to_int() else panic("{number} isn't finite") }
+
+pub fn Design.command_line(self) -> Text {
+  words: List<Text> = [
+    "--pitch {mm(@pitch)} --bundle-width {mm(@bundle_width)} --wander {mm(@wander)}",
+    "--glass {@glass} --resin {@resin}",
+    "--width {mm(@width)} --spacing {mm(@spacing)} --planes {mm(@planes)}",
+    "--angle {@angle} --seed {@seed} --step {mm(@step)}",
+  ]
+  (words + @points.map(((x, y)) => "{mm(x)},{mm(y)}")).join(" ")
+}
+
+// Returns the mean thickness of one layer's glass across a trace. Simpson's rule is exact for the
+// part of a bundle that's under the trace, since its thickness is a parabola.
+fn Design.thickness(self, weave: Weave, thread: Thread, along: F64, across: F64) -> F64 {
+  half_bundle = mm(@bundle_width) / 2.0
+  nearest = whole(across / mm(@pitch))
+  reach = @width / @pitch + 4
+  var area = 0.0
+  for bundle in nearest - reach..=nearest + reach {
+    center = weave.centerline(thread, bundle, along * 1e6) / 1e6
+    from = max(across - mm(@width) / 2.0, center - half_bundle)
+    to = min(across + mm(@width) / 2.0, center + half_bundle)
+    if from >= to { continue }
+    for (at, weight) in [(from, 1.0), ((from + to) / 2.0, 4.0), (to, 1.0)] {
+      area += (to - from) * weight / 6.0 * (1.0 - ((at - center) / half_bundle).powi(2))
+    }
+  }
+
+  min(area / mm(@width), 1.0)
+}
+
+// `delay` is in picoseconds per millimeter.
+pub data Values { dk: F64, ohms: F64, delay: F64 }
+
+// Returns what a leg meets at this place, which is in the route's own axes.
+fn Design.values_at(self, x: F64, y: F64) -> Values {
+  cloth = Cloth {
+    pitch: exact_mm(@pitch),
+    bundle_width: exact_mm(@bundle_width),
+    wander: exact_mm(@wander),
+  }
+
+  weave = Weave(cloth, @seed)
+  line = Stripline {
+    width: exact_mm(@width),
+    spacing: exact_mm(@spacing),
+    planes: exact_mm(@planes),
+  }
+
+  turn = @angle.to_radians()
+  cloth_x = x * turn.cos() - y * turn.sin()
+  cloth_y = x * turn.sin() + y * turn.cos()
+  warp = @thickness(weave, :warp, cloth_x, cloth_y)
+  fill = @thickness(weave, :fill, cloth_y, cloth_x)
+  dk = @resin + (@glass - @resin) * (warp + fill) / 2.0
+  Values { dk, ohms: line.vacuum_ohms() / dk.sqrt(), delay: dk.sqrt() / light_mm_per_ps }
+}
+
+// `from` and `to` are nanometers from the start of the route.
+pub data Piece { from: Int, to: Int, p: Values, n: Values }
+
+pub fn Piece.millimeters(self) -> F64 { F64(@to - @from) / 1e6 }
+
+// Returns every step of the route.
+pub fn Design.pieces(self) -> List<Piece> {
+  offset = mm(@width + @spacing) / 2.0
+  var pieces = List<Piece>(), before = 0
+  for at in 1..@points.size {
+    (from_x, from_y) = @points[at - 1]
+    (to_x, to_y) = @points[at]
+    length = whole(mm(to_x - from_x).hypot(mm(to_y - from_y)) * 1e6)
+    heading = F64(to_y - from_y).atan2(F64(to_x - from_x))
+    var done = 0
+    while done < length {
+      next = min(done + @step * 1000, length)
+      middle = F64(done + next) / 2e6
+      x = mm(from_x) + middle * heading.cos()
+      y = mm(from_y) + middle * heading.sin()
+      pieces.push(Piece {
+        from: before + done,
+        to: before + next,
+        p: @values_at(x - offset * heading.sin(), y + offset * heading.cos()),
+        n: @values_at(x + offset * heading.sin(), y - offset * heading.cos()),
+      })
+
+      done = next
+    }
+
+    before += length
+  }
+
+  pieces
+}
