@@ -43,8 +43,9 @@ test "the printed skew is the difference of the printed delays" (seed: u64, degr
 fn expect_model_summary(design: Design) {
   stdout = run_command(design.command_line()).stdout
   pieces = design.pieces()
-  length = F64(pieces[pieces.size - 1].to) / 1e6
-  expect stdout.lines()[0] == "route    {length} mm in {pieces.size.with_noun("step", "steps")}"
+  length = pieces[pieces.size - 1].to
+  steps = pieces.size.with_noun("step", "steps")
+  expect stdout.lines()[0] == "route    {F64(length) / 1e6} mm in {steps}"
 
   var p = 0.0, n = 0.0
   for piece in pieces {
@@ -52,12 +53,10 @@ fn expect_model_summary(design: Design) {
     n += piece.n.delay * piece.millimeters() * 1000.0
   }
 
-  // The command rounds a total to a femtosecond, and the share of glass and the constant to a
-  // millionth. The last two can move a delay by this many femtoseconds in a millimeter.
-  drift = 0.001 * ((design.glass - design.resin).abs() + 2.0)
-  expect F64(printed_time(stdout, "P delay")).is_near(p, 0.5 + drift * length)
-  expect F64(printed_time(stdout, "N delay")).is_near(n, 0.5 + drift * length)
-  expect F64(printed_time(stdout, "skew")).is_near(p - n, 1.0 + 2.0 * drift * length)
+  rounding = 1000.0 * design.delay_rounding(length)
+  expect F64(printed_time(stdout, "P delay")).is_near(p, rounding)
+  expect F64(printed_time(stdout, "N delay")).is_near(n, rounding)
+  expect F64(printed_time(stdout, "skew")).is_near(p - n, 2.0 * rounding)
 }
 
 test "README's example gives the plain model's numbers" with scenarios {

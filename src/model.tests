@@ -151,6 +151,11 @@ pub data Piece { from: Int, to: Int, p: Values, n: Values }
 
 pub fn Piece.millimeters(self) -> F64 { F64(@to - @from) / 1e6 }
 
+// Returns the length in nanometers of the segment that ends at this point.
+fn Design.length_before(self, at: Int) -> Int {
+  whole(mm(@points[at].0 - @points[at - 1].0).hypot(mm(@points[at].1 - @points[at - 1].1)) * 1e6)
+}
+
 // Returns every step of the route.
 pub fn Design.pieces(self) -> List<Piece> {
   offset = mm(@width + @spacing) / 2.0
@@ -158,7 +163,7 @@ pub fn Design.pieces(self) -> List<Piece> {
   for at in 1..@points.size {
     (from_x, from_y) = @points[at - 1]
     (to_x, to_y) = @points[at]
-    length = whole(mm(to_x - from_x).hypot(mm(to_y - from_y)) * 1e6)
+    length = @length_before(at)
     heading = F64(to_y - from_y).atan2(F64(to_x - from_x))
     var done = 0
     while done < length {
@@ -180,4 +185,30 @@ pub fn Design.pieces(self) -> List<Piece> {
   }
 
   pieces
+}
+
+// Returns how many picoseconds the command's rounding can move a leg's delay over `length`
+// nanometers. It rounds the total to a femtosecond, and each step's share of glass and constant to
+// a millionth.
+pub fn Design.delay_rounding(self, length: Int) -> F64 {
+  0.0005 + 1e-12 * F64(length) * ((@glass - @resin).abs() + 2.0)
+}
+
+// Returns where the close-up starts and ends, in nanometers along the route. It shows the middle of
+// the first of the longest segments, for eight pitches or three times the pair's width.
+pub fn Design.close_up(self) -> (Int, Int) {
+  var longest = 0, start = 0, before = 0
+  for at in 1..@points.size {
+    length = @length_before(at)
+    if length > longest {
+      longest = length
+      start = before
+    }
+
+    before += length
+  }
+
+  shown = min(1000 * max(8 * @pitch, 3 * (2 * @width + @spacing)), longest)
+  from = start + (longest - shown) / 2
+  (from, from + shown)
 }

@@ -1,0 +1,127 @@
+// These tests run the real main, and compare the plots in the file that it saves with the model.
+import server/scenarios { read_file, run_command }
+import ./main
+import ./model { Choices, Design, Piece, Values }
+import ./picture { Column, Curve, Panel, Picture }
+
+fn saved_picture(design: Design) -> Picture {
+  expect run_command(design.command_line()).exit_code == 0
+  Picture(read_file("skew.svg") else panic("there are no plots"))
+}
+
+// Part of the route, in nanometers, over which a quantity goes in a straight line.
+data Ramp { from: Int, to: Int, first: F64, last: F64 }
+
+// Returns the range and the mean of the ramps in each of `count` equal parts of `from..to`.
+fn columns_of(ramps: [Ramp], from: Int, to: Int, count: Int) -> List<Column> {
+  List.filled_by(count, at => {
+    // Distances are multiplied by `count`, so that the edges are exact.
+    left = from * count + at * (to - from)
+    right = left + to - from
+    var column = Column { low: F64.infinity(), high: -F64.infinity(), line: 0.0 }
+    for ramp in ramps[ramps.partition_point(each => each.to * count <= left)..] {
+      if ramp.from * count >= right { break }
+      ends = [max(left, ramp.from * count), min(right, ramp.to * count)]
+      for end in ends {
+        part = F64(end - ramp.from * count) / F64((ramp.to - ramp.from) * count)
+        value = ramp.first + (ramp.last - ramp.first) * part
+        column.low = min(column.low, value)
+        column.high = max(column.high, value)
+        column.line += value / 2.0 * F64(ends[1] - ends[0]) / F64(to - from)
+      }
+    }
+
+    column
+  })
+}
+
+// Makes the columns' line a running mean, whose weights fall to 0 over `reach` columns.
+fn smoothed(columns: [Column], reach: F64) -> List<Column> {
+  List.filled_by(columns.size, center => {
+    var sum = 0.0, weights = 0.0
+    for at, column in columns {
+      weight = 1.0 - F64((at - center).abs()) / reach
+      if weight <= 0.0 { continue }
+      sum += weight * column.line
+      weights += weight
+    }
+
+    Column { ..columns[center], line: sum / weights }
+  })
+}
+
+// Points and ticks are drawn to a tenth of a pixel, so a value can be read to a quarter of one.
+fn expect_curve(curve: Curve, expected: [Column], rounding: F64 = 0.0) {
+  tolerance = curve.per_pixel / 4.0 + rounding
+  for at, column in curve.columns {
+    expect column.low.is_near(expected[at].low, tolerance)
+    expect column.high.is_near(expected[at].high, tolerance)
+    expect column.line.is_near(expected[at].line, tolerance)
+  }
+}
+
+// Expects the level axis to run from `from` to `to`, and to be labeled in millimeters.
+fn expect_distances(panel: Panel, from: Int, to: Int) {
+  frame = panel.one("frame")
+  for tick in panel.ticks(is_upright: false) {
+    part = (tick.value * 1e6 - F64(from)) / F64(to - from)
+    expect tick.pixel.is_near(frame.number("x") + part * frame.number("width"), 0.06)
+  }
+}
+
+fn expect_legs(picture: Picture, design: Design, heading: Str, quantity: fn(Values) -> F64) {
+  pieces = design.pieces()
+  length = pieces[pieces.size - 1].to
+  (from, to) = design.close_up()
+  whole = picture.panel(heading)
+  close = picture.panel("{heading} (close-up)")
+  expect_distances(whole, 0, length)
+  expect_distances(close, from, to)
+  for legend in ["P, left leg", "N, right leg"] {
+    ramps = pieces.map(piece => {
+      value = quantity(if legend.starts_with("P") { piece.p } else { piece.n })
+      Ramp { from: piece.from, to: piece.to, first: value, last: value }
+    })
+
+    // The whole route's line is a running mean, which reaches two pitches or three columns.
+    curve = whole.curve(picture.legend_color(legend))
+    count = curve.columns.size
+    reach = max(F64(2000 * design.pitch * count) / F64(length), 3.0)
+    expect_curve(curve, smoothed(columns_of(ramps, 0, length, count), reach))
+
+    close_curve = close.curve(picture.legend_color(legend))
+    expect_curve(close_curve, columns_of(ramps, from, to, close_curve.columns.size))
+  }
+}
+
+fn expect_skew(picture: Picture, design: Design) {
+  var ramps = List<Ramp>(), skew = 0.0
+  for piece in design.pieces() {
+    first = skew
+    skew += (piece.p.delay - piece.n.delay) * piece.millimeters()
+    ramps.push(Ramp { from: piece.from, to: piece.to, first, last: skew })
+  }
+
+  length = ramps[ramps.size - 1].to
+  panel = picture.panel("Skew so far, P minus N, ps")
+  expect_distances(panel, 0, length)
+  curve = panel.curve(panel.one("line").color else panic("the skew has no color"))
+  expected = columns_of(ramps, 0, length, curve.columns.size)
+  expect_curve(curve, expected, rounding: 2.0 * design.delay_rounding(length))
+}
+
+fn expect_model_plots(design: Design) {
+  picture = saved_picture(design)
+  expect_legs(picture, design, "Odd-mode impedance, Ω", values => values.ohms)
+  expect_legs(picture, design, "Delay, ps/mm", values => values.delay)
+  expect_legs(picture, design, "Dielectric constant", values => values.dk)
+  expect_skew(picture, design)
+}
+
+test "each plot of README's example shows what its heading, legend and axes say" with scenarios {
+  scenarios.run(main.main, autostart: false, () => expect_model_plots(model.readme_design()))
+}
+
+test "so does each plot of any design" (choices: Choices) with scenarios {
+  scenarios.run(main.main, autostart: false, () => expect_model_plots(choices.design()))
+}
