@@ -194,8 +194,11 @@ pub fn Design.delay_rounding(self, length: Int) -> F64 {
   0.0005 + 1e-12 * F64(length) * ((@glass - @resin).abs() + 2.0)
 }
 
+// Returns how many microns the close-up is across: eight pitches, or three times the pair's width.
+pub fn Design.close_up_width(self) -> Int { max(8 * @pitch, 3 * (2 * @width + @spacing)) }
+
 // Returns where the close-up starts and ends, in nanometers along the route. It shows the middle of
-// the first of the longest segments, for eight pitches or three times the pair's width.
+// the first of the longest segments.
 pub fn Design.close_up(self) -> (Int, Int) {
   var longest = 0, start = 0, before = 0
   for at in 1..@points.size {
@@ -208,7 +211,7 @@ pub fn Design.close_up(self) -> (Int, Int) {
     before += length
   }
 
-  shown = min(1000 * max(8 * @pitch, 3 * (2 * @width + @spacing)), longest)
+  shown = min(1000 * @close_up_width(), longest)
   from = start + (longest - shown) / 2
   (from, from + shown)
 }

@@ -27,13 +27,19 @@ pub fn Shape.points(self) -> List<Vec2<F64>> {
 }
 
 // A heading, and the shapes between it and the next.
-pub data Panel { heading: Text, shapes: List<Shape> }
+pub data Panel { heading: Shape, shapes: List<Shape> }
 
 // The first panel is the title's, and has the legend.
-pub data Picture { panels: List<Panel> }
+pub data Picture { size: Vec2<F64>, panels: List<Panel> }
 
 pub fn Picture.new(svg: Str) -> Picture {
   style = between(svg, "<style>", "</style>") else panic("there's no style sheet")
+
+  // A color only shows on the shapes that are painted with it.
+  for (kind, paint) in [("line", "stroke"), ("trace", "stroke"), ("band", "fill")] {
+    expect (between(style, "\n.{kind} \{", "}") else "").contains(" {paint}: currentColor;")
+  }
+
   var panels = List<Panel>()
   for line in svg.lines() {
     classes = between(line, " class='", "'") else continue
@@ -41,17 +47,18 @@ pub fn Picture.new(svg: Str) -> Picture {
     (kind, _) = classes.cut(' ')
     shape = Shape { source: line, kind: if color is none { classes } else { kind }, color }
     if kind is "title" | "heading" {
-      panels.push(Panel { heading: shape.text(), shapes: [] })
+      panels.push(Panel { heading: shape, shapes: [] })
     } else {
       panels[panels.size - 1].shapes.push(shape)
     }
   }
 
-  Picture { panels }
+  size = (between(svg, `viewBox="0 0 `, `"`) else panic("there's no size")).words().map(number)
+  Picture { size: vec2(size[0], size[1]), panels }
 }
 
 pub fn Picture.panel(self, heading: Str) -> Panel {
-  @panels.first_where(panel => panel.heading == heading) else panic("there's no {heading}")
+  @panels.first_where(panel => panel.heading.text() == heading) else panic("there's no {heading}")
 }
 
 // Returns the color of the sample that's just before these words in the legend.
@@ -66,7 +73,7 @@ pub fn Panel.all(self, kind: Str) -> List<Shape> { @shapes.filter(shape => shape
 // Returns the only shape of this kind and color.
 pub fn Panel.one(self, kind: Str, color: Str? = none) -> Shape {
   [shape] = @all(kind).filter(each => color is none or each.color == color)
-    else panic("{@heading} should have one {kind}")
+    else panic("{@heading.text()} should have one {kind}")
   shape
 }
 

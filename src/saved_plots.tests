@@ -1,8 +1,11 @@
-// These tests run the real main, and compare the plots in the file that it saves with the model.
+// These tests run the real main, and compare the picture that it saves with the model.
+import vectors { Vec2, vec2 }
 import server/scenarios { read_file, run_command }
 import ./main
 import ./model { Choices, Design, Piece, Values }
 import ./picture { Column, Curve, Panel, Picture }
+
+fn with_tool(scene: fn()) { scenarios.run(main.main, autostart: false, scene) }
 
 fn saved_picture(design: Design) -> Picture {
   expect run_command(design.command_line()).exit_code == 0
@@ -119,9 +122,81 @@ fn expect_model_plots(design: Design) {
 }
 
 test "each plot of README's example shows what its heading, legend and axes say" with scenarios {
-  scenarios.run(main.main, autostart: false, () => expect_model_plots(model.readme_design()))
+  with_tool(() => expect_model_plots(model.readme_design()))
 }
 
 test "so does each plot of any design" (choices: Choices) with scenarios {
-  scenarios.run(main.main, autostart: false, () => expect_model_plots(choices.design()))
+  with_tool(() => expect_model_plots(choices.design()))
+}
+
+test "the close-up's traces have their legs' colors, sizes and sides" (choices: Choices)
+    with scenarios {
+  with_tool(() => {
+    design = choices.design()
+    picture = saved_picture(design)
+    panel = picture.panel("Close-up of the pair on the glass")
+    frame = panel.one("frame")
+    (from, to) = design.close_up()
+    pixels_per_micron = frame.number("width") / F64(design.close_up_width())
+    length = F64(to - from) / 1000.0 * pixels_per_micron
+    offset = F64(design.width + design.spacing) / 2.0 * pixels_per_micron
+
+    // The signal goes from left to right, so its left leg is the upper one.
+    for (legend, down) in [("P, left leg", -offset), ("N, right leg", offset)] {
+      trace = panel.one("trace", picture.legend_color(legend))
+      ends = trace.points()
+      expect ends[0].x.is_near((frame.number("width") - length) / 2.0, 0.06)
+      expect ends[1].x.is_near((frame.number("width") + length) / 2.0, 0.06)
+      expect ends.all(end => end.y.is_near(frame.number("height") / 2.0 + down, 0.06))
+      expect trace.number("stroke-width").is_near(F64(design.width) * pixels_per_micron, 0.06)
+    }
+
+    // Bundles that are under two pixels apart are drawn as a tint.
+    pitch = F64(design.pitch) * pixels_per_micron
+    expect if panel.all("bundle").is_empty() { pitch < 2.001 } else { pitch > 1.999 }
+    thickness = F64(design.bundle_width) * pixels_per_micron
+    expect panel.all("bundle").all(each => each.number("stroke-width").is_near(thickness, 0.06))
+  })
+}
+
+test "cloth that's too fine to draw is a tint" with scenarios {
+  with_tool(() => {
+    design = Design { ..model.readme_design(), spacing: 30_000, step: 1000 }
+    panel = saved_picture(design).panel("Close-up of the pair on the glass")
+    expect panel.all("bundle").is_empty() and panel.all("fine-cloth").size == 1
+  })
+}
+
+test "the map rings the place that the close-up shows" with scenarios {
+  with_tool(() => {
+    points = [(0, 0), (1000, 0), (1000, 9000), (3000, 9000)]
+    picture = saved_picture(Design { ..model.readme_design(), points })
+    map = picture.panel("Route, and the weave&#39;s direction")
+    corners = map.one("line route").points()
+    middle = (corners[1] + corners[2]) / 2.0
+    expect map.one("ring").number("cx").is_near(middle.x, 0.11)
+    expect map.one("ring").number("cy").is_near(middle.y, 0.11)
+  })
+}
+
+test "no panel covers another, or leaves the page" with scenarios {
+  with_tool(() => {
+    picture = saved_picture(Design { ..model.readme_design(), step: 1000 })
+    var boxes = List<(Vec2<F64>, Vec2<F64>)>()
+    for panel in picture.panels.filter(each => not each.all("frame").is_empty()) {
+      frame = panel.one("frame")
+      low = vec2(frame.number("x"), frame.number("y"))
+      high = low + vec2(frame.number("width"), frame.number("height"))
+      expect low.x > 0.0 and low.y > 0.0 and high.x < picture.size.x and high.y < picture.size.y
+      expect boxes.all(
+        ((from, to)) => high.x < from.x or to.x < low.x or high.y < from.y or to.y < low.y
+      )
+
+      // A heading is just above its own frame.
+      expect panel.heading.number("x") == low.x and 0.0 < low.y - panel.heading.number("y") < 20.0
+      boxes.push((low, high))
+    }
+
+    expect boxes.size == 9
+  })
 }
