@@ -27,19 +27,53 @@ pub fn Point.position(self) -> Vec2<F64> { vec2(F64(@x.units), F64(@y.units)) }
 // No two points are further apart than this.
 pub type SegmentLength = Nanometers where 1 <= it <= 30_000_000_000
 
+// Returns the square of the distance between two points, in square nanometers.
+spec fn squared_distance(from: Point, to: Point) -> Int {
+  across = to.x.units - from.x.units
+  up = to.y.units - from.y.units
+  across * across + up * up
+}
+
+// Says whether the distance between two points is within half a nanometer of `length`.
+pub spec fn is_nearest_length(from: Point, to: Point, length: Int) -> Bool {
+  (2 * length - 1) * (2 * length - 1)
+    < 4 * squared_distance(from, to)
+    < (2 * length + 1) * (2 * length + 1)
+}
+
+// Returns the distance between two points, rounded to the nearest nanometer.
+fn distance(from: Point, to: Point) -> SegmentLength {
+  require from != to
+  claim is_nearest_length(from, to, result)
+
+  across = i128(to.x.units - from.x.units)
+  up = i128(to.y.units - from.y.units)
+  square = across * across + up * up
+
+  // A float can round the wrong way near a half, so it's only a first guess.
+  var length = (to.position() - from.position()).length().to_int_clamped(1, 30_000_000_000)
+  while i128(length) * (length + 1) < square { length += 1 }
+  while i128(length) * (length - 1) >= square { length -= 1 }
+  length
+}
+
 // The length is rounded to the nearest nanometer.
 pub data Segment { from: Point, to: Point, length: SegmentLength }
 
 // Returns the segments of a polyline. A point that repeats the one before it adds none.
 pub fn segments(points: [Point]) -> List<Segment> {
+  // There's one for each move from a point to a different one, in order.
+  spec moves = range_list(1, points.size).filter(index => points[index - 1] != points[index])
+  claim result.map(segment => segment.from) == moves.map(index => points[index - 1])
+  claim result.map(segment => segment.to) == moves.map(index => points[index])
+  claim every segment in result { is_nearest_length(segment.from, segment.to, segment.length) }
+
   var found = List<Segment>()
   for index in 1..points.size {
     from = points[index - 1]
     to = points[index]
     if from == to { continue }
-    length = (to.position() - from.position()).length().round().to_int(1, 30_000_000_000)
-      else panic("two different points are from 1 nm to 30 m apart")
-    found.push(Segment { from, to, length })
+    found.push(Segment { from, to, length: distance(from, to) })
   }
 
   found

@@ -26,6 +26,12 @@ test "a diagonal is measured to the nearest nanometer" {
   expect total_length(segments(corners)) == 28_284_271_247
 }
 
+test "so is one that's within a float's error of half a nanometer" {
+  // These are 100,000,000.499999999 nm and 96,344,667.500000004 nm long.
+  expect total_length(segments([origin, Point { x: 100, y: 0.01 }])) == 100_000_000
+  expect total_length(segments([origin, Point { x: 96.344666, y: 0.017001 }])) == 96_344_668
+}
+
 test "the segments join up and visit every point in order" (points: List<Point>) {
   var distinct_points = copy points
   distinct_points.dedup()
