@@ -2,9 +2,9 @@
 import vectors { Vec2 }
 import extra/space
 import ./laminate { Dk, Laminate }
-import ./route { Segment, Span }
+import ./route { Place, Segment, Span, places, places_in }
 import ./stripline { Stripline }
-import ./totals { LegTiming, Totals }
+import ./totals { LegTiming, Timing, Totals }
 import ./units { Femtoseconds, Length, Nanometers }
 import ./weave { Weave }
 
@@ -47,13 +47,40 @@ pub data Reading { dk: Dk, ohms: F64, timing: LegTiming }
 // `start` is measured from the start of the route, and `skew` is the skew up to the step's end.
 pub data Step { start: Nanometers, length: Nanometers, p: Reading, n: Reading, skew: Femtoseconds }
 
+// The dielectric constant under a leg, in the middle of a place. It's written apart from `dk_at`,
+// so that a slip there can't change the claims too.
+spec fn Board.dk_in(self, place: Place, leg: Leg) -> Dk {
+  middle = @track(place.segment).position(leg, F64(place.from + place.to) / 2.0)
+  @laminate.local_dk(@weave.glass_share(middle, @line.width))
+}
+
+// Says whether a step has this place's length, and each leg the delay per length that it meets
+// there.
+spec fn Board.is_timed_at(self, timing: Timing, place: Place) -> Bool {
+  timing.length == place.length()
+    and timing.p.slowness == stripline.slowness(@dk_in(place, :p))
+    and timing.n.slowness == stripline.slowness(@dk_in(place, :n))
+}
+
 // Walks both legs, and passes each step to `visit` in order.
 pub fn Board.walk(self, visit: fn(Step)) -> Totals {
   // No part of the route is left out or counted twice.
   claim result.length == @route.sum(segment => segment.length)
 
+  // The totals have one step for each place, in order.
+  claim result.steps.size == places(@route, @step).size
+  claim every at, place in places(@route, @step) { @is_timed_at(result.steps[at], place) }
+
   var totals = Totals()
-  for segment in @route { @walk_segment(segment, edit totals, visit) }
+  for done, segment in @route {
+    invariant totals.length == @route[..done].sum(each => each.length)
+    invariant totals.steps.size == places(@route[..done], @step).size
+    invariant every at, place in places(@route[..done], @step) {
+      @is_timed_at(totals.steps[at], place)
+    }
+
+    @walk_segment(segment, edit totals, visit)
+  }
 
   totals
 }
@@ -61,12 +88,23 @@ pub fn Board.walk(self, visit: fn(Step)) -> Totals {
 fn Board.walk_segment(self, segment: Segment, edit totals: Totals, visit: fn(Step)) {
   claim totals.length == old totals.length + segment.length
   claim totals.step_count == old totals.step_count + segment.step_count(@step)
+  claim totals.steps[..old totals.step_count] == old totals.steps
+  claim every at, place in places_in(segment, old totals.length, @step) {
+    @is_timed_at(totals.steps[old totals.step_count + at], place)
+  }
 
   track = @track(segment)
   vacuum_ohms = @line.vacuum_ohms()
   for index in 0..segment.step_count(@step) {
     invariant totals.length == old totals.length + min(index * @step.units, segment.length)
     invariant totals.step_count == old totals.step_count + index
+    invariant totals.steps[..old totals.step_count] == old totals.steps
+    invariant every at in 0..index {
+      @is_timed_at(
+        totals.steps[old totals.step_count + at],
+        places_in(segment, old totals.length, @step)[at],
+      )
+    }
 
     span = segment.span(@step, index)
     p_dk = @dk_at(track, :p, span)
@@ -87,6 +125,6 @@ fn Board.walk_segment(self, segment: Segment, edit totals: Totals, visit: fn(Ste
 fn Board.dk_at(self, track: Track, leg: Leg, span: Span) -> Dk {
   claim min(@laminate.glass, @laminate.resin) <= result <= max(@laminate.glass, @laminate.resin)
 
-  middle = track.position(leg, F64(span.start) + F64(span.length) / 2.0)
+  middle = track.position(leg, F64(2 * span.start + span.length) / 2.0)
   @laminate.local_dk(@weave.glass_share(middle, @line.width))
 }

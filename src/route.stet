@@ -106,3 +106,49 @@ pub proof fn steps_cover_segment(segment: Segment, step: Length) {
   claim 0 < segment.span(step, last).length <= step.units
   claim segment.span(step, last).start + segment.span(step, last).length == segment.length
 }
+
+// Where a step has to be, for the claims about a walk: from `from` to `to` along a segment, which
+// starts `before` into the route.
+pub spec data Place { segment: Segment, before: Int, from: Int, to: Int }
+
+pub spec fn Place.start(self) -> Int { @before + @from }
+pub spec fn Place.length(self) -> Int { @to - @from }
+
+// Cuts a segment at each multiple of the step that falls inside it.
+pub spec fn places_in(segment: Segment, before: Int, step: Length) -> [Place] {
+  range_list(0, segment.length.ceil_div(step.units)).map(index => Place {
+    segment,
+    before,
+    from: index * step.units,
+    to: min((index + 1) * step.units, segment.length),
+  })
+}
+
+// The places of all of a route's steps, in order.
+pub spec fn places(route: [Segment], step: Length) -> [Place] {
+  last = route.last() else return []
+  earlier = route[..route.size - 1]
+  places(earlier, step) + places_in(last, earlier.sum(segment => segment.length), step)
+}
+
+pub proof fn places_cover_route(route: [Segment], step: Length) {
+  spec all = places(route, step)
+
+  // They run from one end of the route to the other, with no gap and no overlap.
+  claim all.size >= route.size
+  claim if all.first() is some(first) { first.start() == 0 }
+  claim every at in 1..all.size {
+    all[at].start() == all[at - 1].start() + all[at - 1].length()
+  }
+
+  claim if all.last() is some(last) {
+    last.start() + last.length() == route.sum(segment => segment.length)
+  }
+
+  // None runs past a corner, and only one that ends at a corner is short.
+  claim every place in all { 0 <= place.from < place.to <= place.segment.length }
+  claim every place in all { place.length() <= step.units }
+  claim every place in all {
+    place.length() == step.units or place.to == place.segment.length
+  }
+}

@@ -27,7 +27,7 @@ pub type Totals {
   pub readonly skew: Femtoseconds = 0,
   p_carry: Carry = half,
   n_carry: Carry = half,
-  steps: ProofOnly<List<Timing>> = proof_only([]),
+  pub readonly steps: ProofOnly<List<Timing>> = proof_only([]),
 }
   claim @step_count == @steps.size and @length == @steps.sum(step => step.length)
   claim @p_delay == @steps.sum(step => step.p.delay)
