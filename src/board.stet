@@ -2,7 +2,7 @@
 import vectors { Vec2 }
 import extra/space
 import ./laminate { Dk, Laminate }
-import ./route { Place, Segment, Span, places, places_in }
+import ./route { Place, Segment, Span, places, places_in, places_start }
 import ./stripline { Stripline }
 import ./totals { LegTiming, Timing, Totals }
 import ./units { Femtoseconds, Length, Nanometers }
@@ -62,6 +62,40 @@ spec fn Board.is_timed_at(self, timing: Timing, place: Place) -> Bool {
     and timing.n.slowness == stripline.slowness(@dk_in(place, :n))
 }
 
+spec fn Board.is_read_at(self, reading: Reading, place: Place, leg: Leg) -> Bool {
+  reading.dk == @dk_in(place, leg)
+    and reading.timing.slowness == stripline.slowness(reading.dk)
+    and identical(reading.ohms, stripline.ohms(@line.vacuum_ohms(), reading.dk))
+}
+
+// Says whether a step is what the legs meet at the place with this index.
+spec fn Board.is_step_at(self, step: Step, along: [Place], at: Int) -> Bool {
+  place = along.get(at) else return false
+  step.start == place.start()
+    and step.length == place.length()
+    and @is_read_at(step.p, place, :p)
+    and @is_read_at(step.n, place, :n)
+}
+
+// Claims can't name a closure's calls, so a walk only calls `visit` from here.
+fn report(step: Step, visit: fn(Step)) { visit(step) }
+
+// Says whether this is the latest step's skew, or `initial` if no step has been reported.
+spec fn is_latest_skew(skew: Int, initial: Int) -> Bool {
+  if report.calls.size == 0 {
+    skew == initial
+  } else {
+    last report(latest, _) returned _ and latest.skew == skew
+  }
+}
+
+// Says whether a step has the delays that were just added up, and moves the skew by their
+// difference.
+spec fn carries_on(step: Step, initial_skew: Int) -> Bool {
+  (last Totals.add returned added and step.p.timing == added.p and step.n.timing == added.n)
+    and is_latest_skew(step.skew - (step.p.timing.delay - step.n.timing.delay), initial_skew)
+}
+
 // Walks both legs, and passes each step to `visit` in order.
 pub fn Board.walk(self, visit: fn(Step)) -> Totals {
   // No part of the route is left out or counted twice.
@@ -71,14 +105,31 @@ pub fn Board.walk(self, visit: fn(Step)) -> Totals {
   claim result.steps.size == places(@route, @step).size
   claim every at, place in places(@route, @step) { @is_timed_at(result.steps[at], place) }
 
+  // One step is reported for each place, in order, with what each leg meets there.
+  claim report.calls.size == places(@route, @step).size
+  claim before report(step, _) { @is_step_at(step, places(@route, @step), report.calls.size) }
+
+  // No constant that's reported is outside the glass's and the resin's.
+  claim before report(step, _) {
+    every dk in [step.p.dk, step.n.dk] {
+      min(@laminate.glass, @laminate.resin) <= dk <= max(@laminate.glass, @laminate.resin)
+    }
+  }
+
+  // The reported skew starts at 0, grows by each step's difference, and ends at the total.
+  claim before report(step, _) { carries_on(step, 0) }
+  claim is_latest_skew(result.skew, 0)
+
   var totals = Totals()
   for done, segment in @route {
     invariant totals.length == @route[..done].sum(each => each.length)
+    invariant report.calls.size == totals.step_count and is_latest_skew(totals.skew, 0)
     invariant totals.steps.size == places(@route[..done], @step).size
     invariant every at, place in places(@route[..done], @step) {
       @is_timed_at(totals.steps[at], place)
     }
 
+    proof places_start(@route, @step, done + 1)
     @walk_segment(segment, edit totals, visit)
   }
 
@@ -86,12 +137,17 @@ pub fn Board.walk(self, visit: fn(Step)) -> Totals {
 }
 
 fn Board.walk_segment(self, segment: Segment, edit totals: Totals, visit: fn(Step)) {
+  spec along = places_in(segment, (old totals).length, @step)
   claim totals.length == old totals.length + segment.length
   claim totals.step_count == old totals.step_count + segment.step_count(@step)
   claim totals.steps[..old totals.step_count] == old totals.steps
-  claim every at, place in places_in(segment, old totals.length, @step) {
+  claim every at, place in along {
     @is_timed_at(totals.steps[old totals.step_count + at], place)
   }
+
+  claim report.calls.size == along.size and is_latest_skew(totals.skew, old totals.skew)
+  claim before report(step, _) { @is_step_at(step, along, report.calls.size) }
+  claim before report(step, _) { carries_on(step, old totals.skew) }
 
   track = @track(segment)
   vacuum_ohms = @line.vacuum_ohms()
@@ -100,24 +156,25 @@ fn Board.walk_segment(self, segment: Segment, edit totals: Totals, visit: fn(Ste
     invariant totals.step_count == old totals.step_count + index
     invariant totals.steps[..old totals.step_count] == old totals.steps
     invariant every at in 0..index {
-      @is_timed_at(
-        totals.steps[old totals.step_count + at],
-        places_in(segment, old totals.length, @step)[at],
-      )
+      @is_timed_at(totals.steps[old totals.step_count + at], along[at])
     }
+
+    invariant report.calls.size == index and is_latest_skew(totals.skew, old totals.skew)
 
     span = segment.span(@step, index)
     p_dk = @dk_at(track, :p, span)
     n_dk = @dk_at(track, :n, span)
     start = totals.length
     timing = totals.add(span.length, stripline.slowness(p_dk), stripline.slowness(n_dk))
-    visit(Step {
+    step = Step {
       start,
       length: span.length,
       p: Reading { dk: p_dk, ohms: stripline.ohms(vacuum_ohms, p_dk), timing: timing.p },
       n: Reading { dk: n_dk, ohms: stripline.ohms(vacuum_ohms, n_dk), timing: timing.n },
       skew: totals.skew,
-    })
+    }
+
+    report(step, visit)
   }
 }
 

@@ -126,6 +126,8 @@ pub spec fn places_in(segment: Segment, before: Int, step: Length) -> [Place] {
 
 // The places of all of a route's steps, in order.
 pub spec fn places(route: [Segment], step: Length) -> [Place] {
+  claim every place in result { 0 <= place.from < place.to <= place.segment.length }
+
   last = route.last() else return []
   earlier = route[..route.size - 1]
   places(earlier, step) + places_in(last, earlier.sum(segment => segment.length), step)
@@ -151,4 +153,10 @@ pub proof fn places_cover_route(route: [Segment], step: Length) {
   claim every place in all {
     place.length() == step.units or place.to == place.segment.length
   }
+}
+
+// The places of the first few segments are the route's first places.
+pub proof fn places_start(route: [Segment], step: Length, count: Int) {
+  require 0 <= count <= route.size
+  claim places(route[..count], step).is_prefix_of(places(route, step))
 }
