@@ -16,6 +16,10 @@ pub fn Laminate.local_dk(self, glass_share: Share) -> Dk {
   claim if glass_share == 0 { result == @resin }
   claim if glass_share == whole_share { result == @glass }
 
+  // It's as far from the resin's toward the glass's as the share says.
+  spec rise = (@glass.units - @resin.units) * glass_share
+  claim ((result.units - @resin.units) * 1_000_000 - rise).abs() <= 500_000
+
   weighted = @glass.units * glass_share + @resin.units * (whole_share - glass_share)
   Ratio.units((weighted + whole_share / 2) / whole_share)
 }

@@ -53,6 +53,9 @@ pub fn ohms(vacuum_ohms: F64, dk: Dk) -> F64 { vacuum_ohms / F64(dk).sqrt() }
 pub type Slowness = Int where 3_000_000 <= it <= 110_000_000
 
 pub fn slowness(dk: Dk) -> Slowness {
+  // Light takes 3,335,640.95198 fs to go a meter in a vacuum.
+  claim (F64(result) - 3_335_640.95198 * F64(dk).sqrt()).abs() <= 0.501
+
   (F64(dk).sqrt() * 1e15 / light_meters_per_second).round().to_int(3_000_000, 110_000_000)
     else panic("a dielectric constant is from 1 to 1000")
 }

@@ -41,6 +41,18 @@ pub type Totals {
   claim @p_delay * parts + @p_carry == half + @steps.sum(step => step.length * step.p.slowness)
   claim @n_delay * parts + @n_carry == half + @steps.sum(step => step.length * step.n.slowness)
 
+// Says whether a total is within half a femtosecond of a sum of nanometers times femtoseconds per
+// meter. It doesn't use the constants above, so that a wrong one can't change this too.
+spec fn is_nearest(total: Int, unrounded: Int) -> Bool {
+  -500_000_000 <= total * 1_000_000_000 - unrounded <= 500_000_000
+}
+
+// A fine step doesn't round a delay away.
+pub proof fn rounding_does_not_add_up(totals: Totals) {
+  claim is_nearest(totals.p_delay, totals.steps.sum(step => step.length * step.p.slowness))
+  claim is_nearest(totals.n_delay, totals.steps.sum(step => step.length * step.n.slowness))
+}
+
 pub fn Totals.new() -> Totals { Totals {} }
 
 // Adds a step, and returns its delays.
