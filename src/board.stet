@@ -98,6 +98,9 @@ spec fn carries_on(step: Step, initial_skew: Int) -> Bool {
 
 // Walks both legs, and passes each step to `visit` in order.
 pub fn Board.walk(self, visit: fn(Step)) -> Totals {
+  // A walk of any length takes the same memory.
+  claim never allocates
+
   // No part of the route is left out or counted twice.
   claim result.length == @route.sum(segment => segment.length)
 

@@ -75,6 +75,8 @@ pub fn Figure.new(board: Board) -> Figure {
 
 // Records the next step of the walk.
 pub fn Figure.add(edit self, step: Step) {
+  claim never allocates
+
   stretch = Stretch { from: step.start, to: step.start + step.length }
   for edit plot in @plots { plot.add(stretch, step) }
   for edit plot in @close_plots { plot.add(stretch, step) }
