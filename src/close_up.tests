@@ -46,6 +46,9 @@ fn distance_to_bundle(svg: Str, point: Vec2<F64>) -> F64 {
     corners = line.split('\'').list()[5].words().map(word => read_pixel(word))
     for at in 1..corners.size {
       edge = corners[at] - corners[at - 1]
+
+      // An empty edge would make the distance NaN, and then a test would skip every point.
+      expect edge.length() > 0.0
       part = ((point - corners[at - 1]).dot(edge) / edge.length_squared()).clamp(0.0, 1.0)
       nearest = min(nearest, (corners[at - 1] + edge * part - point).length())
     }
@@ -70,4 +73,27 @@ test "the walk finds glass just where the picture shows it" {
       expect (step.p.dk > 3) == (distance < 15.0)
     }
   })
+}
+
+test "the cloth is drawn out to the frame's corners" {
+  board = Board {
+    ..board_of(0, 10),
+    weave: Weave(Cloth { pitch: 0.5, bundle_width: 0.3, wander: 0 }, u64(each(0..4))),
+    angle: each(7.0, 27.0, 63.0),
+  }
+
+  svg = CloseUp(board).draw(board, frame).into_text()
+  track = board.track(board.route[1])
+  for x in [0.0, 20.0, 200.0, 380.0, 400.0] {
+    for y in [0.0, 20.0, 180.0, 200.0] {
+      // A pixel is 0.01 mm, and the frame's left edge is 3 mm along the segment.
+      place = track.start
+        + track.direction * (3e6 + x * 1e4)
+        + track.direction.perpendicular() * ((100.0 - y) * 1e4)
+      distance = distance_to_bundle(svg, vec2(x, y))
+      if (distance - 15.0).abs() > 0.5 {
+        expect (board.weave.glass_share(place, 0.001) > 0) == (distance < 15.0)
+      }
+    }
+  }
 }

@@ -90,3 +90,18 @@ test "seeds put the cloth in every part of a pitch" {
 
   expect tenths.keys().sorted() == [0, 1, 2, 3, 4, 5, 6, 7, 8, 9]
 }
+
+test "where the warp lies says nothing about the fill" {
+  var quarters = Set<(Int, Int)>()
+  for seed in 0..200 {
+    weave = Weave(straight, u64(seed))
+    places = Thread.all.map(thread => {
+      offset = weave.centerline(thread, 0, 0.0)
+      (offset / (0.125 * mm)).floor().to_int() else panic("it's finite")
+    })
+
+    quarters.add((places[0], places[1]))
+  }
+
+  expect quarters.size == 16
+}
