@@ -108,6 +108,14 @@ fn expect_skew(picture: Picture, design: Design) {
   length = ramps[ramps.size - 1].to
   panel = picture.panel("Skew so far, P minus N, ps")
   expect_distances(panel, 0, length)
+
+  // The distances' caption is under this plot, which is the lowest.
+  frame = panel.one("frame")
+  caption = panel.one("note middle")
+  expect caption.text() == "Distance along the route, mm"
+  expect caption.number("x") == frame.number("x") + frame.number("width") / 2.0
+  expect frame.number("y") + frame.number("height") < caption.number("y") < picture.size.y
+
   curve = panel.curve(panel.one("line").color else panic("the skew has no color"))
   expected = columns_of(ramps, 0, length, curve.columns.size)
   expect_curve(curve, expected, rounding: 2.0 * design.delay_rounding(length))
@@ -198,5 +206,65 @@ test "no panel covers another, or leaves the page" with scenarios {
     }
 
     expect boxes.size == 9
+  })
+}
+
+test "the map holds any route, with each label at its place" (choices: Choices, is_wide: Bool)
+    with scenarios {
+  with_tool(() => {
+    var design = choices.design()
+    if is_wide { design.points.push((30_000, 0)) }
+    map = saved_picture(design).panel("Route, and the weave&#39;s direction")
+    frame = map.one("frame")
+    for corner in map.one("line route").points() {
+      expect 0.0 < corner.x - frame.number("x") < frame.number("width")
+      expect 0.0 < corner.y - frame.number("y") < frame.number("height")
+    }
+
+    // A label follows the dot or the ring that it names.
+    for at, label in map.shapes {
+      if label.kind != "tick middle halo" { continue }
+      mark = map.shapes[at - 1]
+      expect label.number("x") == mark.number("cx")
+      expect label.number("y").is_near(mark.number("cy"), 25.0)
+    }
+  })
+}
+
+test "the legend reads from left to right, and each input is beside its name" with scenarios {
+  with_tool(() => {
+    picture = saved_picture(Design { ..model.readme_design(), step: 1000 })
+    var lefts = List<F64>()
+    for shape in picture.panels[0].shapes {
+      lefts.append(
+        if shape.kind == "line" { shape.points().map(end => end.x) } else { [shape.number("x")] }
+      )
+    }
+
+    expect lefts.size == 7 and lefts[0] > 0.0
+    for at in 1..lefts.size { expect lefts[at] > lefts[at - 1] + 5.0 }
+
+    inputs = picture.panel("Inputs")
+    var rows = List<Text>(), above = inputs.heading.number("y")
+    for at, name in inputs.all("note") {
+      value = inputs.all("value")[at]
+      expect above + 13.0 < name.number("y") < picture.size.y
+      expect value.number("y") == name.number("y") and value.number("x") > name.number("x")
+      above = name.number("y")
+      rows.push("{name.text()}: {value.text()}")
+    }
+
+    expect rows == [
+      "Weave pitch: 0.42 mm",
+      "Bundle width: 0.25 mm",
+      "Wander: 0.042 mm",
+      "Glass, resin: 6.1, 3",
+      "Trace width: 0.1 mm",
+      "Trace spacing: 0.12 mm",
+      "Between planes: 0.3 mm",
+      "Angle: 1°",
+      "Step: 1 mm",
+      "Seed: 1",
+    ]
   })
 }
