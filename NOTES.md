@@ -22,5 +22,5 @@
 - The route turns about its 0,0, so moving a route moves it on the cloth.
 - A step takes its values from its midpoint. What's left of a femtosecond is carried into that leg's next step.
 - There's no limit on the number of steps. Memory stays the same, and time grows with the steps and with the number of bundles under a trace.
-- The close-up shows the middle of the longest segment. The grid on the route's map shows the weave's direction, and not its pitch.
+- The close-up shows the middle of the longest segment, and draws cloth that's too fine to see as a tint. The grid on the route's map shows the weave's direction, and not its pitch.
 - A wrong command line exits with 2. If the plots can't be saved, it exits with 1 and prints no skew.
