@@ -10,6 +10,7 @@ fn main() -> u8 {
   // Nothing but the command line decides the board, the numbers or the picture.
   claim never uses Clock
   claim never uses Random
+  claim never uses Stdin
   claim never uses Env except [cli.read]
   claim never uses files except [io.save_or_print]
 
