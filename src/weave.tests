@@ -27,6 +27,16 @@ test "a trace that's a pitch wide sees the same glass everywhere" (seed: u64, x:
   expect Weave(straight, seed).glass_share(vec2(F64(x), F64(y)), 0.5) == 400_000
 }
 
+test "bundles that pile up under part of a trace don't fill in for the rest of it" {
+  // Here the bundles at 6.2, 6.5, 6.8 and 7.1 mm overlap, and those beyond them are further apart.
+  weave = Weave(cloth_of(100, 100), 1)
+  strips = List.filled_by(1000, at => {
+    weave.fullness(:warp, vec2(0.0, (6.5 + (F64(at) + 0.5) / 1000.0) * mm), 0.001)
+  })
+
+  expect weave.fullness(:warp, vec2(0.0, 7.0 * mm), 1).is_near(strips.sum() / 1000.0, 1e-5)
+}
+
 // Probes the thickness at many points, and looks at far more bundles than can be in reach.
 fn probed_fullness(weave: Weave, thread: Thread, along: F64, across: F64, width: F64) -> F64 {
   nearest = (across / (0.5 * mm)).round().to_int() else panic("it's on the board")
