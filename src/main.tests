@@ -63,6 +63,12 @@ test "README's example gives the plain model's numbers" with scenarios {
   with_tool(() => expect_model_summary(model.readme_design()))
 }
 
+test "so does its route on cloth whose bundles pile up" with scenarios {
+  with_tool(() => {
+    expect_model_summary(Design { ..model.readme_design(), bundle_width: 420, wander: 420 })
+  })
+}
+
 test "any design gives the plain model's numbers" (choices: Choices) with scenarios {
   with_tool(() => expect_model_summary(choices.design()))
 }

@@ -99,24 +99,74 @@ pub fn Design.command_line(self) -> Text {
   (words + @points.map(((x, y)) => "{mm(x)},{mm(y)}")).join(" ")
 }
 
-// Returns the mean thickness of one layer's glass across a trace. Simpson's rule is exact for the
-// part of a bundle that's under the trace, since its thickness is a parabola.
+// Returns how thick the bundles with these centers are together, where they all cover `at`.
+fn Design.piled(self, centers: [F64], at: F64) -> F64 {
+  var thickness = 0.0
+  for center in centers {
+    thickness += 1.0 - ((at - center) / (mm(@bundle_width) / 2.0)).powi(2)
+  }
+
+  thickness
+}
+
+// Returns the place from `edge` to `peak` where these bundles first fill their layer, or else
+// `peak`.
+fn Design.first_full(self, centers: [F64], edge: F64, peak: F64) -> F64 {
+  if @piled(centers, peak) <= 1.0 { return peak }
+
+  var outside = edge, inside = peak
+  for _ in 0..40 {
+    middle = (outside + inside) / 2.0
+    if @piled(centers, middle) >= 1.0 { inside = middle } else { outside = middle }
+  }
+
+  inside
+}
+
+// Returns the area of glass between two places that the same bundles cover. Their thickness is a
+// parabola, cut flat where they fill the layer, so Simpson's rule is exact on each side of that.
+fn Design.glass_area(self, centers: [F64], from: F64, to: F64) -> F64 {
+  if centers.is_empty() { return 0.0 }
+
+  peak = (centers.sum() / F64(centers.size)).clamp(from, to)
+  full_from = @first_full(centers, from, peak)
+  full_to = @first_full(centers, to, peak)
+  var area = full_to - full_from
+  for (left, right) in [(from, full_from), (full_to, to)] {
+    for (at, weight) in [(left, 1.0), ((left + right) / 2.0, 4.0), (right, 1.0)] {
+      area += (right - left) * weight / 6.0 * @piled(centers, at)
+    }
+  }
+
+  area
+}
+
+// Returns the mean thickness of one layer's glass across a trace, which it cuts at each bundle's
+// edges.
 fn Design.thickness(self, weave: Weave, thread: Thread, along: F64, across: F64) -> F64 {
   half_bundle = mm(@bundle_width) / 2.0
   nearest = whole(across / mm(@pitch))
   reach = @width / @pitch + 4
-  var area = 0.0
+  from = across - mm(@width) / 2.0
+  to = across + mm(@width) / 2.0
+  var centers = List<F64>(), cuts: List<F64> = [from, to]
   for bundle in nearest - reach..=nearest + reach {
     center = weave.centerline(thread, bundle, along * 1e6) / 1e6
-    from = max(across - mm(@width) / 2.0, center - half_bundle)
-    to = min(across + mm(@width) / 2.0, center + half_bundle)
-    if from >= to { continue }
-    for (at, weight) in [(from, 1.0), ((from + to) / 2.0, 4.0), (to, 1.0)] {
-      area += (to - from) * weight / 6.0 * (1.0 - ((at - center) / half_bundle).powi(2))
+    centers.push(center)
+    for edge in [center - half_bundle, center + half_bundle] {
+      if from < edge < to { cuts.push(edge) }
     }
   }
 
-  min(area / mm(@width), 1.0)
+  cuts.sort_by(cut => cut)
+  var area = 0.0
+  for at in 1..cuts.size {
+    middle = (cuts[at - 1] + cuts[at]) / 2.0
+    covering = centers.filter(center => (center - middle).abs() < half_bundle)
+    area += @glass_area(covering, cuts[at - 1], cuts[at])
+  }
+
+  area / mm(@width)
 }
 
 // `delay` is in picoseconds per millimeter.

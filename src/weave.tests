@@ -40,17 +40,20 @@ test "bundles that pile up under part of a trace don't fill in for the rest of i
 // Probes the thickness at many points, and looks at far more bundles than can be in reach.
 fn probed_fullness(weave: Weave, thread: Thread, along: F64, across: F64, width: F64) -> F64 {
   nearest = (across / (0.5 * mm)).round().to_int() else panic("it's on the board")
+  centers = List.filled_by(17, at => weave.centerline(thread, nearest - 8 + at, along))
   var total = 0.0
-  for bundle in nearest - 8..=nearest + 8 {
-    center = weave.centerline(thread, bundle, along)
-    for probe in 0..2000 {
-      at = across + ((F64(probe) + 0.5) / 2000.0 - 0.5) * width
+  for probe in 0..2000 {
+    at = across + ((F64(probe) + 0.5) / 2000.0 - 0.5) * width
+    var thickness = 0.0
+    for center in centers {
       u = (at - center) / (F64(weave.cloth.bundle_width.units) / 2.0)
-      if u.abs() < 1.0 { total += 1.0 - u * u }
+      if u.abs() < 1.0 { thickness += 1.0 - u * u }
     }
+
+    total += min(thickness, 1.0)
   }
 
-  min(total / 2000.0, 1.0)
+  total / 2000.0
 }
 
 test "the share of glass matches a count of many probes" (
@@ -67,6 +70,27 @@ test "the share of glass matches a count of many probes" (
   fill = probed_fullness(weave, :fill, F64(y), F64(x), F64(patch.units))
   share = F64(weave.glass_share(vec2(F64(x), F64(y)), patch)) / 1e6
   expect share.is_near((warp + fill) / 2.0, 1e-4)
+}
+
+// Only wide bundles that wander far can pile up.
+type MostPercent = Int where 70 <= it <= 100
+
+test "even in crowded cloth, a trace's glass is the mean of its two halves'" (
+  seed: u64,
+  bundle_width: MostPercent,
+  wander: MostPercent,
+  width: Percent,
+  thread: Thread,
+  x: Place,
+  y: Place,
+) {
+  weave = Weave(cloth_of(bundle_width, wander), seed)
+  center = vec2(F64(x), F64(y))
+  half = Millimeters.units(width * 10_000)
+  aside = thread.along_and_across(vec2(0.0, F64(half.units) / 2.0))
+  halves =
+    weave.fullness(thread, center - aside, half) + weave.fullness(thread, center + aside, half)
+  expect weave.fullness(thread, center, half * 2).is_near(halves / 2.0, 1e-9)
 }
 
 test "bundles wander smoothly, within the limit, and never cross" (
