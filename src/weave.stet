@@ -91,14 +91,67 @@ fn Weave.fullness(self, thread: Thread, center: Vec2<F64>, width: Length) -> F64
   radius = F64(width.units) / 2.0
   half_bundle = F64(@cloth.bundle_width.units) / 2.0
   (first, last) = @bundles_near(thread, place.y, radius)
-  var area = 0.0
+  var area = 0.0, previous = F64.infinity(), overlap = false
   for bundle in first..=last {
     distance = place.y - @centerline(thread, bundle, place.x)
     area += lens_area((distance - radius) / half_bundle, (distance + radius) / half_bundle)
+    if previous - distance < 2.0 * half_bundle { overlap = true }
+    previous = distance
   }
 
   // Bundles that wander into each other can't do more than fill their layer.
+  if overlap { area -= @overflow(thread, place, radius) }
+
+  // Rounding can leave a full layer just above 1.
   min(area * half_bundle / (2.0 * radius), 1.0)
+}
+
+// Returns the area of the glass that doesn't fit in its layer, within `radius` across from `place`.
+// It's in the units of `lens_area`, and goes from one bundle's edge to the next.
+fn Weave.overflow(self, thread: Thread, place: Vec2<F64>, radius: F64) -> F64 {
+  half_bundle = F64(@cloth.bundle_width.units) / 2.0
+  var area = 0.0, from = -radius
+  while from < radius {
+    // Looking no more than a pitch ahead keeps each search to a few bundles.
+    var to = min(from + F64(@cloth.pitch.units), radius), pile = Pile {}
+    (first, last) = @bundles_near(thread, place.y + (from + to) / 2.0, (to - from) / 2.0)
+    for bundle in first..=last {
+      center = @centerline(thread, bundle, place.x) - place.y
+      if from < center - half_bundle {
+        to = min(to, center - half_bundle)
+      } else if from < center + half_bundle {
+        to = min(to, center + half_bundle)
+        pile.add((center - from) / half_bundle)
+      }
+    }
+
+    area += pile.overflow((to - from) / half_bundle)
+    from = to
+  }
+
+  area
+}
+
+// Lenses that lie on top of each other: how many, and the sums of their centers and of the squares.
+type Pile { count: F64 = 0.0, sum: F64 = 0.0, squares: F64 = 0.0 }
+
+fn Pile.add(edit self, center: F64) {
+  @count += 1.0
+  @sum += center
+  @squares += center * center
+}
+
+// Returns the area of the pile that's above a thickness of 1, from 0 to `end`. Parabolas add up to
+// a parabola, so that part is a lens too, around the mean of their centers.
+fn Pile.overflow(self, end: F64) -> F64 {
+  if @count < 2.0 { return 0.0 }
+
+  middle = @sum / @count
+  height = @count - (@squares - @sum * middle) - 1.0
+  if height <= 0.0 { return 0.0 }
+
+  half_width = (height / @count).sqrt()
+  height * half_width * lens_area(-middle / half_width, (end - middle) / half_width)
 }
 
 // A bundle's cross-section is a lens, whose thickness is 1 - u^2 for u from -1 to 1. Returns the
