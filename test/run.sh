@@ -53,3 +53,10 @@ run --angle -1e300 --seed 18446744073709551615 0,0 10,0 0,0
 
 # The plots can be thrown away.
 "$PROGRAM" $stack_up -o /dev/null 0,0 1,0 | grep -q '^skew '
+
+# Plots that go to standard output are all that's there, and the summary goes to standard error.
+run 0,0 1,0
+mv skew.svg plots.svg
+"$PROGRAM" $stack_up -o /dev/stdout 0,0 1,0 2> errors | cat > piped
+cmp plots.svg piped
+cmp out errors
