@@ -54,9 +54,31 @@ run --angle -1e300 --seed 18446744073709551615 0,0 10,0 0,0
 # The plots can be thrown away.
 "$PROGRAM" $stack_up -o /dev/null 0,0 1,0 | grep -q '^skew '
 
-# Plots that go to standard output are all that's there, and the summary goes to standard error.
+# Wherever the plots go, they and the summary both arrive whole. If the plots go to standard output,
+# by any name, they're all that's there, and the summary goes to standard error.
 run 0,0 1,0
 mv skew.svg plots.svg
-"$PROGRAM" $stack_up -o /dev/stdout 0,0 1,0 2> errors | cat > piped
-cmp plots.svg piped
+: > nothing
+ln -s /dev/stdout link
+
+# Takes the name for -o, and the files that standard output and standard error have to match. It
+# tries standard output as a pipe and as a file.
+expect_streams() {
+  echo "sending the plots to $1"
+  "$PROGRAM" $stack_up -o "$1" 0,0 1,0 2> errors | cat > printed
+  cmp "$2" printed
+  cmp "$3" errors
+  "$PROGRAM" $stack_up -o "$1" 0,0 1,0 2> errors > printed
+  cmp "$2" printed
+  cmp "$3" errors
+}
+
+expect_streams other.svg out nothing
+expect_streams /dev/null out nothing
+expect_streams /dev/stderr out plots.svg
+for name in /dev/stdout /dev/fd/1 link; do expect_streams $name plots.svg out; done
+
+# Standard output can be the very file that the plots replace.
+"$PROGRAM" $stack_up 0,0 1,0 2> errors > skew.svg
+cmp plots.svg skew.svg
 cmp out errors
