@@ -6,22 +6,26 @@ import ./figure { Figure }
 import ./options { Options }
 import ./summary
 
+// Says whether the plots are saved, and this is the summary of the board that was asked for.
+spec fn is_summary_due(text: Str) -> Bool {
+  io.save_or_print returned _ and any cli.read<Options>(_, _, _, _, _) returned asked {
+    any Board.walk(walked, _) returned summed {
+      identical(walked, asked.board()) and text == summary.text(summed)
+    }
+  }
+}
+
 fn main() -> u8 {
   // Nothing but the command line decides the board, the numbers or the picture.
   claim never uses Clock
   claim never uses Random
   claim never uses Stdin
   claim never uses Env except [cli.read]
-  claim never uses files except [io.save_or_print]
+  claim never uses files except [io.save_or_print, io.is_same_file]
 
   // A skew is only printed once its plots are saved, and it's that of the board that was asked for.
-  claim before Console.print(text) {
-    io.save_or_print returned _ and any cli.read<Options>(_, _, _, _, _) returned asked {
-      any Board.walk(walked, _) returned summed {
-        identical(walked, asked.board()) and text == summary.text(summed)
-      }
-    }
-  }
+  claim before Console.print(text) { is_summary_due(text) }
+  claim before io.print_error(text) { is_summary_due(text) }
 
   given = cli.read<Options>("weave-skew") catch e { return cli.report(e) }
   board = given.board()
@@ -29,10 +33,14 @@ fn main() -> u8 {
   totals = board.walk(step => plots.add(step))
 
   out: Path = if given.out is some(file) { file.path() } else { "skew.svg" }
+
+  // This is asked first, since saving replaces the file. If the path is bad, saving says so.
+  plots_take_stdout = io.is_same_file(out, "/dev/stdout") catch _ { false }
   io.save_or_print(out, add => add(plots.svg(board))) catch e {
     return io.report(1, "weave-skew: can't save the plots: {e}")
   }
 
-  Console.print(summary.text(totals))
+  printed = summary.text(totals)
+  if plots_take_stdout { io.print_error(printed) } else { Console.print(printed) }
   0
 }
