@@ -26,6 +26,16 @@ pub fn Shape.points(self) -> List<Vec2<F64>> {
   })
 }
 
+// Returns the corners of the room that a text takes, in a font of the usual proportions.
+pub fn Shape.text_box(self) -> (Vec2<F64>, Vec2<F64>) {
+  classes = @kind.words().list()
+  size = if classes.has("title") { 22.0 } else if classes.has("tick") { 11.0 } else { 13.0 }
+  width = 0.6 * size * F64(@text().char_count())
+  part_before = if classes.has("end") { 1.0 } else if classes.has("middle") { 0.5 } else { 0.0 }
+  low = vec2(@number("x") - part_before * width, @number("y") - 0.8 * size)
+  (low, low + vec2(width, size))
+}
+
 // A heading, and the shapes between it and the next.
 pub data Panel { heading: Shape, shapes: List<Shape> }
 

@@ -2,7 +2,7 @@
 import vectors { Vec2, vec2 }
 import server/scenarios { read_file, run_command }
 import ./main
-import ./model { Choices, Design, Piece, Values }
+import ./model { Choices, Design, Piece, Tenths, Values }
 import ./picture { Column, Curve, Panel, Picture }
 
 fn with_tool(scene: fn()) { scenarios.run(main.main, autostart: false, scene) }
@@ -227,6 +227,30 @@ test "the map holds any route, with each label at its place" (choices: Choices, 
       mark = map.shapes[at - 1]
       expect label.number("x") == mark.number("cx")
       expect label.number("y").is_near(mark.number("cy"), 25.0)
+    }
+  })
+}
+
+type ManyCorners = List<(Tenths, Tenths)> where it.size <= 40
+
+// The longest routes have the longest labels.
+type ScalePower = Int where 1 <= it <= 5
+
+test "no text covers another, whatever the route" (corners: ManyCorners, power: ScalePower)
+    with scenarios {
+  with_tool(() => {
+    scale = (10).pow(power)
+    points = (corners + [(0, 0), (1, 0)]).map(((x, y)) => (x * scale, y * scale))
+    picture = saved_picture(Design { ..model.readme_design(), points, step: 10 * scale })
+    var boxes = List<(Vec2<F64>, Vec2<F64>)>()
+    for shape in picture.panels.flat_map(panel => [panel.heading] + panel.shapes) {
+      if not shape.source.contains("<text ") { continue }
+      (low, high) = shape.text_box()
+      expect boxes.all(
+        ((from, to)) => high.x < from.x or to.x < low.x or high.y < from.y or to.y < low.y
+      )
+
+      boxes.push((low, high))
     }
   })
 }
