@@ -23,4 +23,5 @@
 - A step takes its values from its midpoint. What's left of a femtosecond is carried into that leg's next step.
 - There's no limit on the number of steps. Memory stays the same, and time grows with the steps and with the number of bundles under a trace.
 - The close-up shows the middle of the longest segment, and draws cloth that's too fine to see as a tint. The grid on the route's map shows the weave's direction, and not its pitch.
+- The map gives a corner's distance only where that wouldn't cover the close-up's label or an earlier corner's.
 - A wrong command line exits with 2. If the plots can't be saved, it exits with 1 and prints no skew.

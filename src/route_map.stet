@@ -9,8 +9,10 @@ import ./units { Nanometers, millimeters_text }
 
 const margin = 32.0
 
-// A corner that's within this many pixels of the last labeled one gets no label.
-const label_room = 60.0
+// The room that a label takes, in pixels. Its height leaves space for a corner's dot.
+const character_width = 7.0
+const label_gap = 8.0
+const label_height = 19.0
 
 // `scale` is in pixels per nanometer.
 data View { frame: Frame, center: Vec2<F64>, scale: F64 }
@@ -33,33 +35,45 @@ fn View.place(self, point: Vec2<F64>) -> Vec2<F64> {
   vec2(@frame.left + @frame.width / 2.0 + offset.x, @frame.top + @frame.height / 2.0 - offset.y)
 }
 
-// Draws the route, with the distance to each corner, and a ring around the middle of `marked`.
+// Draws the route, with a ring around the middle of `marked`, and the distance to each corner that
+// has room for it.
 pub fn draw(board: Board, marked: Stretch, frame: Frame) -> Html {
   view = View.fitting(board.route, frame)
   start = view.place(board.route[0].from.position())
-  ends = board.route.map(segment => view.place(segment.to.position()))
+  corners = [start] + board.route.map(segment => view.place(segment.to.position()))
   var svg = weave_grid(board.angle, frame)
-  svg.add(chart.polyline("line route", [start] + ends))
-  svg.add(corner(start, 0))
+  svg.add(chart.polyline("line route", corners))
 
-  middle = (marked.from + marked.to) / 2
-  var distance = 0, labeled = start
-  for at, segment in board.route {
-    if distance <= middle < distance + segment.length {
-      part = F64(middle - distance) / F64(segment.length)
-      spot = view.place(segment.from.position().mix(segment.to.position(), part))
-      svg.add(circle("ring", spot, 8))
-      svg.add(label("tick middle halo", spot.x, spot.y + 21.0, "close-up"))
-    }
+  spot = view.place(position_at(board.route, (marked.from + marked.to) / 2))
+  caption = Label { place: spot + vec2(0.0, 21.0), text: "close-up" }
+  svg.add(circle("ring", spot, 8))
+  svg.add(caption.draw())
 
-    distance += segment.length
-    if (ends[at] - labeled).length() >= label_room {
-      svg.add(corner(ends[at], distance))
-      labeled = ends[at]
-    }
+  var labels: List<Label> = [caption], distance = 0
+  for at, corner in corners {
+    if at > 0 { distance += board.route[at - 1].length }
+    next = Label { place: corner - vec2(0.0, 9.0), text: distance_text(distance) }
+    if labels.any(earlier => earlier.overlaps(next)) { continue }
+    svg.add(circle("corner", corner, 3))
+    svg.add(next.draw())
+    labels.push(next)
   }
 
   svg
+}
+
+// Returns the place that's this far along the route.
+fn position_at(segments: [Segment], distance: Nanometers) -> Vec2<F64> {
+  var left = distance
+  for segment in segments {
+    if left < segment.length {
+      return segment.from.position().mix(segment.to.position(), F64(left) / F64(segment.length))
+    }
+
+    left -= segment.length
+  }
+
+  panic("the distance is on the route")
 }
 
 // The route turns counterclockwise on the weave, so the weave turns clockwise on the map.
@@ -77,9 +91,17 @@ fn circle(class: Str, center: Vec2<F64>, radius: Int) -> Html {
   "<circle class='{class}' cx='{pixels(center.x)}' cy='{pixels(center.y)}' r='{radius}'/>\n"
 }
 
-fn corner(place: Vec2<F64>, distance: Nanometers) -> Html {
+fn distance_text(distance: Nanometers) -> Text {
   hundredths = (distance + 5000) / 10_000
-  text =
-    label("tick middle halo", place.x, place.y - 9.0, "{millimeters_text(hundredths * 10_000)} mm")
-  "{circle("corner", place, 3)}{text}"
+  "{millimeters_text(hundredths * 10_000)} mm"
+}
+
+// `place` is the middle of the text's baseline.
+data Label { place: Vec2<F64>, text: Text }
+
+fn Label.draw(self) -> Html { label("tick middle halo", @place.x, @place.y, @text) }
+
+fn Label.overlaps(self, other: Label) -> Bool {
+  reach = F64(@text.size + other.text.size) * character_width / 2.0 + label_gap
+  (@place.x - other.place.x).abs() < reach and (@place.y - other.place.y).abs() < label_height
 }
