@@ -115,6 +115,30 @@ test "a bundle uses much of its room to wander" {
   expect track[199] - track[0] > 0.05 * mm
 }
 
+// Returns how far a bundle is from its straight line, every millimeter for 400 mm.
+fn strays(seed: u64, thread: Thread, bundle: Int) -> List<F64> {
+  weave = Weave(cloth_of(60, 10), seed)
+  line = Weave(straight, seed).centerline(thread, bundle, 0.0)
+  List.filled_by(400, at => weave.centerline(thread, bundle, F64(at) * mm) - line)
+}
+
+test "each seed, each layer and each distant bundle wanders in its own way" (
+  seed: u64,
+  bundle: i16,
+) {
+  usual = strays(seed, :warp, bundle)
+  others = [
+    strays(seed +% 1, :warp, bundle),
+    strays(seed, :fill, bundle),
+    strays(seed, :warp, Int(bundle) + 30),
+  ]
+
+  // Somewhere, they differ by half of the 0.05 mm that a bundle may stray.
+  for other in others {
+    expect List.filled_by(400, at => (other[at] - usual[at]).abs()).any(gap => gap > 0.025 * mm)
+  }
+}
+
 test "seeds put the cloth in every part of a pitch" {
   var tenths = Set<Int>()
   for seed in 0..100 {
