@@ -27,6 +27,18 @@ fn main() -> u8 {
   claim before Console.print(text) { is_summary_due(text) }
   claim before io.print_error(text) { is_summary_due(text) }
 
+  // Besides that, standard output only gets the help or the plots.
+  claim never uses Stdout except [cli.read, cli.report, io.save_or_print, Console.print]
+
+  // Good options always get as far as saving. The command then succeeds just if the plots are
+  // saved, and if they are, it prints the summary once.
+  claim cli.read<Options> called
+  claim if cli.read<Options> returned _ {
+    io.save_or_print.calls.size == 1 and (result == 0) == (io.save_or_print returned _)
+  }
+
+  claim if io.save_or_print returned _ { Console.print.calls.size + io.print_error.calls.size == 1 }
+
   given = cli.read<Options>("weave-skew") catch e { return cli.report(e) }
   board = given.board()
   var plots = Figure(board)
