@@ -1,11 +1,7 @@
 # Notes
 
 ## Open questions about the spec
-- **Does a bend add skew?** The spec has both legs take the same steps along each route segment, so here it doesn't. Both legs are as long as the centerline, as if the pair had been length-matched, and the skew is the weave's alone. The alternative is to walk each leg's own length, which would add about 3 ps for each unmatched right angle on README's board.
-- **What does "a seed for how much the bundles wander" set?** A seed can't be an amount. Here `--seed` chooses the pattern, and `--wander` sets how far a bundle may stray.
-- **Where does the cloth lie under the route?** The spec doesn't say, and a board house can't either, so the seed chooses that too. A fixed place could center the pair on a bundle and report no skew for the riskiest route.
-- **What kind of line is it?** The spec gives no stack-up, and an impedance needs one. The pair is taken to be a centered stripline, and `--planes` sets the distance between its planes. That changes the impedance but not the skew.
-- **Should a coarse step be refused?** The spec sets no limit, so any step is accepted, with no warning. One near the pitch keeps landing on the same part of the weave: on README's board, `--angle 10 0,0 100,0` gives -0.635 ps, but -6.164 ps with `--step 0.42`. The alternative is to warn of, or refuse, a step above about a quarter of the pitch.
+- **Where should the warning go when the plots take standard error?** It's asked for on standard error with no exception, so with `-o /dev/stderr` and a coarse step it follows `</svg>`, and that stream is no longer a valid SVG file. The alternative is to print it to standard output in just that case, after the summary.
 
 ## Rules that must always hold
 1. Every part of my route is counted once. The steps cover each segment exactly, and only a segment's last step is shortened.
@@ -13,8 +9,16 @@
 3. The skew that I'm told is the sum of the steps' delay differences, and is also the difference of the two legs' total delays, to the femtosecond.
 4. A fine step doesn't round my delay or my skew away.
 5. The same options and seed always give me the same board, numbers and picture.
+6. I'm never given a skew from a coarse step without the warning, on the terminal or in the picture, and I'm never warned otherwise. A step is coarse when it's more than a tenth of the pitch, compared exactly.
+7. The warning changes no number, no exit code and nothing in the summary.
 
 ## Other rules
+- Bends add no skew. Both legs are as long as the centerline, as if the pair had been length-matched.
+- `--seed` chooses the pattern of the bundles' wander, and `--wander` the amount.
+- The seed also chooses where the cloth lies under the route.
+- The line is a centered stripline. `--planes` changes its impedance, but not the skew.
+- Only the pitch and the step decide whether a step is coarse, however short the route is, and the default step counts like any other.
+- The warning goes to standard error once, after the summary, even when the summary goes there too. A run with wrong options, or whose plots can't be saved, gives none. The picture has it under its title, where it covers no other text.
 - Numbers other than the angle and the seed have at most 6 decimal places. A segment's length is rounded to the nearest nanometer, and a delay per length to the nearest femtosecond per meter.
 - Lengths are at most 10 m, coordinates are within 10 m of the origin, and dielectric constants are from 1 to 1000. That keeps a step's delay within 64 bits.
 - The resin's constant may be higher than the glass's.
@@ -24,7 +28,7 @@
 - A route needs two different points. A point that repeats the one before it is ignored.
 - The route turns about its 0,0, so moving a route moves it on the cloth.
 - A step takes its values from its midpoint. What's left of a femtosecond is carried into that leg's next step.
-- There's no limit on the number of steps. Memory stays the same, and time grows with the steps and with the number of bundles under a trace.
+- There's no limit on the number of steps, or on a run's time. Memory stays the same, and time grows with the steps and with the number of bundles under a trace.
 - The close-up shows the middle of the longest segment, and draws cloth that's too fine to see as a tint. The grid on the route's map shows the weave's direction, and not its pitch.
 - The map gives a corner's distance only where that wouldn't cover the close-up's label or an earlier corner's.
 - A wrong command line exits with 2. If the plots can't be saved, it exits with 1 and prints no skew. If the summary can't be written to standard output, it exits with 101, or with 141 if a pipe was closed. On standard error, that goes unreported.
