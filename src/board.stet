@@ -18,6 +18,9 @@ pub data Board {
   step: Length,
 }
 
+// A coarse step can keep landing on the same part of the weave, so its skew may be far off.
+pub fn Board.has_coarse_step(self) -> Bool { 10 * @step.units > @weave.cloth.pitch.units }
+
 // `side` is 1 on the left, as the signal travels, and -1 on the right.
 pub table Leg | label: Str     | side: F64 {
   p           | "P, left leg"  | 1.0

@@ -6,6 +6,9 @@ import ./figure { Figure }
 import ./options { Options }
 import ./summary
 
+const warning =
+  "weave-skew: warning: --step is more than a tenth of --pitch, so this skew may be far off"
+
 // Says whether the plots are saved, and this is the summary of the board that was asked for.
 spec fn is_summary_due(text: Str) -> Bool {
   io.save_or_print returned _ and any cli.read<Options>(_, _, _, _, _) returned asked {
@@ -13,6 +16,12 @@ spec fn is_summary_due(text: Str) -> Bool {
       identical(walked, asked.board()) and text == summary.text(summed)
     }
   }
+}
+
+// Says whether the options ask for a step of more than a tenth of the pitch. It's written apart
+// from `has_coarse_step`, and reads the options and not the board, so that a slip in either shows.
+spec fn is_step_coarse() -> Bool {
+  any cli.read<Options>(_, _, _, _, _) returned asked { asked.step.units > asked.pitch.units / 10 }
 }
 
 fn main() -> u8 {
@@ -25,7 +34,18 @@ fn main() -> u8 {
 
   // A skew is only printed once its plots are saved, and it's that of the board that was asked for.
   claim before Console.print(text) { is_summary_due(text) }
-  claim before io.print_error(text) { is_summary_due(text) }
+  claim before io.print_error(text) { is_summary_due(text) or text == warning }
+
+  // The warning only follows the summary of a coarse step, and such a summary always gets one.
+  claim before io.print_error(text) {
+    if text == warning {
+      is_step_coarse() and Console.print.calls.size + io.print_error.calls.size == 1
+    }
+  }
+
+  claim if io.save_or_print returned _ {
+    io.print_error(warning).calls.size == if is_step_coarse() { 1 } else { 0 }
+  }
 
   // Besides that, standard output only gets the help or the plots.
   claim never uses Stdout except [cli.read, cli.report, io.save_or_print, Console.print]
@@ -37,7 +57,9 @@ fn main() -> u8 {
     io.save_or_print.calls.size == 1 and (result == 0) == (io.save_or_print returned _)
   }
 
-  claim if io.save_or_print returned _ { Console.print.calls.size + io.print_error.calls.size == 1 }
+  claim if io.save_or_print returned _ {
+    Console.print.calls.size + io.print_error.calls.size - io.print_error(warning).calls.size == 1
+  }
 
   given = cli.read<Options>("weave-skew") catch e { return cli.report(e) }
   board = given.board()
@@ -54,5 +76,6 @@ fn main() -> u8 {
 
   printed = summary.text(totals)
   if plots_take_stdout { io.print_error(printed) } else { Console.print(printed) }
+  if board.has_coarse_step() { io.print_error(warning) }
   0
 }

@@ -61,24 +61,46 @@ mv skew.svg plots.svg
 : > nothing
 ln -s /dev/stdout link
 
-# Takes the name for -o, and the files that standard output and standard error have to match. It
-# tries standard output as a pipe and as a file.
+# Takes the name for -o, the files that standard output and standard error have to match, and the
+# other arguments. It tries standard output as a pipe and as a file.
 expect_streams() {
-  echo "sending the plots to $1"
-  "$PROGRAM" $stack_up -o "$1" 0,0 1,0 2> errors | cat > printed
-  cmp "$2" printed
-  cmp "$3" errors
-  "$PROGRAM" $stack_up -o "$1" 0,0 1,0 2> errors > printed
-  cmp "$2" printed
-  cmp "$3" errors
+  plots=$1 on_stdout=$2 on_stderr=$3
+  shift 3
+  echo "sending the plots to $plots"
+  "$PROGRAM" $stack_up -o "$plots" "$@" 2> errors | cat > printed
+  cmp "$on_stdout" printed
+  cmp "$on_stderr" errors
+  "$PROGRAM" $stack_up -o "$plots" "$@" 2> errors > printed
+  cmp "$on_stdout" printed
+  cmp "$on_stderr" errors
 }
 
-expect_streams other.svg out nothing
-expect_streams /dev/null out nothing
-expect_streams /dev/stderr out plots.svg
-for name in /dev/stdout /dev/fd/1 link; do expect_streams $name plots.svg out; done
+expect_streams other.svg out nothing 0,0 1,0
+expect_streams /dev/null out nothing 0,0 1,0
+expect_streams /dev/stderr out plots.svg 0,0 1,0
+for name in /dev/stdout /dev/fd/1 link; do expect_streams $name plots.svg out 0,0 1,0; done
 
 # Standard output can be the very file that the plots replace.
 "$PROGRAM" $stack_up 0,0 1,0 2> errors > skew.svg
 cmp plots.svg skew.svg
 cmp out errors
+
+# A coarse step's warning comes once, after the summary, wherever that goes.
+echo 'weave-skew: warning: --step is more than a tenth of --pitch, so this skew may be far off' > warning
+coarse='--wander 0 --angle 10 --step 2.4187 0,0 100,0'
+run $coarse 2> errors
+cmp warning errors
+mv skew.svg plots.svg
+cat out warning > both
+expect_streams /dev/null out warning $coarse
+expect_streams /dev/stdout plots.svg both $coarse
+"$PROGRAM" $stack_up $coarse 2>&1 | cmp both -
+"$PROGRAM" $stack_up $coarse > printed 2>&1
+cmp both printed
+
+# The warning changes no exit code, even if it or the summary can't be written.
+"$PROGRAM" $stack_up $coarse > printed 2> /dev/full
+cmp out printed
+code=0
+"$PROGRAM" $stack_up $coarse > /dev/full 2> errors || code=$?
+[ $code -eq 101 ]
