@@ -1,6 +1,7 @@
 // These tests run the real main, and look for the warning about a coarse step.
-import server/scenarios { CommandResult, run_command }
+import server/scenarios { CommandResult, read_file, run_command }
 import ./main
+import ./picture { Picture }
 import ./units { Millimeters }
 
 const stack_up = "--pitch 0.42 --bundle-width 0.25 --glass 6.1 --resin 3 --width 0.1 --spacing 0.12"
@@ -8,16 +9,21 @@ const stack_up = "--pitch 0.42 --bundle-width 0.25 --glass 6.1 --resin 3 --width
 const warning_line =
   "weave-skew: warning: --step is more than a tenth of --pitch, so this skew may be far off\n"
 
+const picture_warning = "The step is more than a tenth of the pitch, so this skew may be far off."
+
 fn with_tool(scene: fn()) { scenarios.run(main.main, autostart: false, scene) }
 
 // An option here overrides the stack-up's.
 fn run(arguments: Str) -> CommandResult { run_command("{stack_up} --wander 0 {arguments}") }
 
-// Returns the lines of the summary.
+fn saved_svg() -> Text { read_file("skew.svg") else panic("there are no plots") }
+
+// Expects a warning in both places or in neither, and returns the lines of the summary.
 fn expect_run(arguments: Str, is_warned: Bool) -> List<Text> {
   result = run(arguments)
   expect result.exit_code == 0
   expect result.stderr == if is_warned { warning_line } else { "" }
+  expect saved_svg().count(">{picture_warning}</text>") == if is_warned { 1 } else { 0 }
   result.stdout.lines().map(line => Text(line))
 }
 
@@ -88,6 +94,31 @@ test "at any size, a step is coarse just if ten don't fit in a pitch" (
     pitch = Millimeters.units(10 * step - excess)
     sizes = "--pitch {pitch} --bundle-width {length} --width {length} --step {length}"
     expect expect_run("{sizes} 0,0 {length},0", is_warned: excess > 0).size == 4
+  })
+}
+
+test "the picture's warning is under its title, and stands out" with scenarios {
+  with_tool(() => {
+    _ = expect_run("--step 1 0,0 10,0", is_warned: true)
+    picture = Picture(saved_svg())
+    title = picture.panels[0].heading
+    warning = picture.panels[0].one("warning")
+    expect warning.text() == picture_warning and warning.number("x") == title.number("x")
+    expect title.number("y") < warning.number("y") < picture.panels[1].heading.number("y")
+    expect warning.source.contains(" style='font-weight: bold; fill: #c00' ")
+  })
+}
+
+test "the warning is all that a coarse step adds to the picture" with scenarios {
+  with_tool(() => {
+    // Either step covers this route at once, so both give the same plots.
+    _ = expect_run("--step 0.042 0,0 0.03,0", is_warned: false)
+    fine = saved_svg()
+    expect not fine.contains("warning")
+
+    _ = expect_run("--step 0.043 0,0 0.03,0", is_warned: true)
+    coarse = saved_svg().replace(">0.043 mm<", ">0.042 mm<")
+    expect coarse.lines().filter(line => not line.contains(picture_warning)) == fine.lines()
   })
 }
 

@@ -100,6 +100,7 @@ fn beside(frame: Frame) -> Frame {
 pub fn Figure.svg(self, board: Board) -> Text {
   title = "Glass weave skew: {summary.skew_text(@skew)}"
   var body = header(title)
+  if board.has_coarse_step() { body.add(coarse_step_warning()) }
   body.add(picture_frame.heading("Route, and the weave's direction"))
   body.add(route_map.draw(board, @close_up.stretch, picture_frame))
   body.add(beside(picture_frame).heading("Close-up of the pair on the glass"))
@@ -154,6 +155,12 @@ fn header(title: Str) -> Html {
   note = "Pale bands hold every step. The lines over them are running means."
   svg.add(label("note", left + 260.0, 70.0, note))
   svg
+}
+
+// This isn't styled by the style sheet, so that it leaves no trace in the other pictures.
+fn coarse_step_warning() -> Html {
+  text = "The step is more than a tenth of the pitch, so this skew may be far off."
+  "<text class='warning' style='font-weight: bold; fill: #c00' x='{left}' y='89'>{text}</text>\n"
 }
 
 fn length_text(length: Millimeters) -> Text { "{millimeters_text(length.units)} mm" }

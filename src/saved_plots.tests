@@ -259,7 +259,7 @@ test "the legend reads from left to right, and each input is beside its name" wi
   with_tool(() => {
     picture = saved_picture(Design { ..model.readme_design(), step: 1000 })
     var lefts = List<F64>()
-    for shape in picture.panels[0].shapes {
+    for shape in picture.panels[0].shapes.filter(each => each.kind != "warning") {
       lefts.append(
         if shape.kind == "line" { shape.points().map(end => end.x) } else { [shape.number("x")] }
       )
