@@ -132,3 +132,11 @@ test "a run that gives no skew gives no warning" with scenarios {
     expect run("--step 0.42 0,0") == CommandResult { exit_code: 2, stderr: refused }
   })
 }
+
+test "the help gives the limit" with scenarios {
+  with_tool(() => {
+    help = run_command("--help").stdout
+    expect help.lines()
+      .any(line => line.contains("--step") and line.contains("a tenth of the pitch"))
+  })
+}

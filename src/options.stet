@@ -20,7 +20,7 @@ pub data Options {
   seed: u64 = 1,         // chooses where the bundles lie and how they wander
   wander: Millimeters?,  // the furthest that a bundle strays (a tenth of the pitch by default)
   planes: Length = 0.3,  // the distance between the planes above and below the pair
-  step: Length = 0.02,   // the length of each step along the route
+  step: Length = 0.02,   // the length of each step, with a warning above a tenth of the pitch
   out: cli.File?,        // where to save the plots (skew.svg by default)
 }
   where points.any(point => point != points[0]), "the route needs at least two different points",
