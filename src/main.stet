@@ -50,6 +50,11 @@ fn main() -> u8 {
   // Besides that, standard output only gets the help or the plots.
   claim never uses Stdout except [cli.read, cli.report, io.save_or_print, Console.print]
 
+  // Nor is there another way to warn. Reports are for a run that gives no skew.
+  claim never uses Stderr except [io.print_error]
+  claim never uses Log except [cli.report, io.report, io.print_error]
+  claim if io.save_or_print returned _ { cli.report never called and io.report never called }
+
   // Good options always get as far as saving. The command then succeeds just if the plots are
   // saved, and if they are, it prints the summary once.
   claim cli.read<Options> called
