@@ -32,4 +32,5 @@
 - The close-up shows the middle of the longest segment, and draws cloth that's too fine to see as a tint. The grid on the route's map shows the weave's direction, and not its pitch.
 - The map gives a corner's distance only where that wouldn't cover the close-up's label or an earlier corner's.
 - A wrong command line exits with 2. If the plots can't be saved, it exits with 1 and prints no skew. If the summary can't be written to standard output, it exits with 101, or with 141 if a pipe was closed. On standard error, that goes unreported.
+- A coarse step is still warned of when the run exits with 101, since its picture was saved. A warning that can't be written goes unreported.
 - The summary goes to standard error whenever the plots' file is standard output, by any name.
