@@ -1,7 +1,7 @@
 # Notes
 
 ## Open questions about the spec
-- **Where should the warning go when the plots take standard error?** It's asked for on standard error with no exception, so with `-o /dev/stderr` and a coarse step it follows `</svg>`, and that stream is no longer a valid SVG file. The alternative is to print it to standard output in just that case, after the summary.
+None.
 
 ## Rules that must always hold
 1. Every part of my route is counted once. The steps cover each segment exactly, and only a segment's last step is shortened.
@@ -11,6 +11,8 @@
 5. The same options and seed always give me the same board, numbers and picture.
 6. I'm never given a skew from a coarse step without the warning, on the terminal or in the picture, and I'm never warned otherwise. A step is coarse when it's more than a tenth of the pitch, compared exactly.
 7. The warning changes no number, no exit code and nothing in the summary.
+8. I'm told `met` just when some angle has no board over budget, and then the chosen angle has none. Every board counts once.
+9. A study's board has exactly the skew of a single run with its angle and seed. The summary and plots are those of the board named.
 
 ## Other rules
 - Bends add no skew. Both legs are as long as the centerline, as if the pair had been length-matched.
@@ -18,8 +20,8 @@
 - The seed also chooses where the cloth lies under the route.
 - The line is a centered stripline. `--planes` changes its impedance, but not the skew.
 - Only the pitch and the step decide whether a step is coarse, however short the route is, and the default step counts like any other.
-- The warning goes to standard error once, after the summary, even when the summary goes there too. A run with wrong options, or whose plots can't be saved, gives none. The picture has it under its title, where it covers no other text.
-- Numbers other than the angle and the seed have at most 6 decimal places. A segment's length is rounded to the nearest nanometer, and a delay per length to the nearest femtosecond per meter.
+- The warning goes to standard error once, after the summary, even when the summary or the plots go there too. So with `-o /dev/stderr`, it follows `</svg>`. A run with wrong options, or whose plots can't be saved, gives none. The picture has it under its title, where it covers no other text.
+- Numbers have at most 6 decimal places, apart from the budget, which has 3, and a single run's angle, which has any number. Zeros at the end don't count. A segment's length is rounded to the nearest nanometer, and a delay per length to the nearest femtosecond per meter.
 - Lengths are at most 10 m, coordinates are within 10 m of the origin, and dielectric constants are from 1 to 1000. That keeps a step's delay within 64 bits.
 - The resin's constant may be higher than the glass's.
 - A bundle can't be wider than the pitch, or wander further than the pitch. Where bundles wander into each other, they fill their layer and no more, and the glass that doesn't fit is left out.
@@ -28,9 +30,17 @@
 - A route needs two different points. A point that repeats the one before it is ignored.
 - The route turns about its 0,0, so moving a route moves it on the cloth.
 - A step takes its values from its midpoint. What's left of a femtosecond is carried into that leg's next step.
-- There's no limit on the number of steps, or on a run's time. Memory stays the same, and time grows with the steps and with the number of bundles under a trace.
+- There's no limit on the number of steps, or on a run's time. Memory doesn't grow with the steps. Time grows with them, with the number of bundles under a trace, and with a study's boards and angles.
 - The close-up shows the middle of the longest segment, and draws cloth that's too fine to see as a tint. The grid on the route's map shows the weave's direction, and not its pitch.
 - The map gives a corner's distance only where that wouldn't cover the close-up's label or an earlier corner's.
 - A wrong command line exits with 2. If the plots can't be saved, it exits with 1 and prints no skew. If the summary can't be written to standard output, it exits with 101, or with 141 if a pipe was closed. On standard error, that goes unreported.
 - A coarse step is still warned of when the run exits with 101, since its picture was saved. A warning that can't be written goes unreported.
 - The summary goes to standard error whenever the plots' file is standard output, by any name.
+- All of a study's text is its summary, for the rules on streams, failed saves and the warning. It's printed at once, after the plots are saved. A run that misses its budget exits with 3 only where it would otherwise exit with 0.
+- A study's option makes the run a study even at its default value, as `--boards 1` does.
+- The limit of 360 is on the numbers that are given, BY among them. The tolerance can take a board's own angle past it. Angles aren't wrapped, so 359 is further from 0 than 2 is.
+- A board's offset is the tolerance × (2k − (N − 1)) / (N − 1), for board k of N, rounded toward zero to a millionth of a degree.
+- An angle's worst board has the lowest seed in a tie. Its median is the middle size of skew, or the larger of the middle two.
+- A budget is held in femtoseconds, as a skew is, so one that doesn't fit in 64 bits (over 9 × 10¹⁵ ps) is refused.
+- A study's picture is its worst board's, and also gives the chosen angle, the number of boards, the tolerance and any verdict. With several angles, it has a chart of worst and median by angle, which marks the choice and any budget. No text covers another.
+- That chart's scale is logarithmic, so that 0.5 ps can be told from 1 ps beside 170 ps. A skew or a budget of 0 has a line of its own, under the scale.
