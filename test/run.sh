@@ -94,6 +94,12 @@ mv skew.svg plots.svg
 cat out warning > both
 expect_streams /dev/null out warning $coarse
 expect_streams /dev/stdout plots.svg both $coarse
+
+# It stays on standard error even when the plots go there.
+cat plots.svg warning > warned_plots
+expect_streams /dev/stderr out warned_plots $coarse
+
+# In a stream that has both, the summary comes first.
 "$PROGRAM" $stack_up $coarse 2>&1 | cmp both -
 "$PROGRAM" $stack_up $coarse > printed 2>&1
 cmp both printed
