@@ -1,9 +1,11 @@
-// Walks the pair that the command line describes, saves its plots and prints its skew.
+// Walks the pair that the command line describes, saves its plots and prints its skew. In a study,
+// that's the worst of many boards.
 import cli
 import io
 import ./board { Board }
 import ./figure { Figure }
 import ./options { Options }
+import ./study { Study }
 import ./summary
 
 const warning =
@@ -67,7 +69,9 @@ fn main() -> u8 {
   }
 
   given = cli.read<Options>("weave-skew") catch e { return cli.report(e) }
-  board = given.board()
+  design = given.board()
+  studied = given.plan().map(plan => Study(design, plan))
+  board = if studied is some(found) { found.chosen.worst_board.board(design) } else { design }
   var plots = Figure(board)
   totals = board.walk(step => plots.add(step))
 
@@ -79,7 +83,12 @@ fn main() -> u8 {
     return io.report(1, "weave-skew: can't save the plots: {e}")
   }
 
-  printed = summary.text(totals)
+  printed = if studied is some(found) {
+    summary.study_text(found, totals)
+  } else {
+    summary.text(totals)
+  }
+
   if plots_take_stdout { io.print_error(printed) } else { Console.print(printed) }
   if board.has_coarse_step() { io.print_error(warning) }
   0

@@ -2,10 +2,27 @@
 import cli
 import ./board { Board }
 import ./laminate { Dk, Laminate }
+import ./plan { BoardCount, Plan, has_seeds }
 import ./route { Point }
 import ./stripline { Stripline }
-import ./units { Length, Millimeters }
+import ./units { Angle, Length, Millimeters }
 import ./weave { Cloth, Weave }
+
+// A single run takes any number of degrees. A study needs `exact`, which is none if the number has
+// too many decimal places or is too far from 0. The float alone couldn't tell.
+pub data GivenAngle { degrees: F64, exact: Angle? }
+
+pub GivenAngle is Shown {
+  fn text(self) -> Text { "{@degrees}" }
+}
+
+pub GivenAngle is FromText {
+  misfit = "has to be a number, such as 0.5 or 1e-8"
+
+  fn read(text: Str) -> GivenAngle? {
+    GivenAngle { degrees: try text.to_float(), exact: units.read_angle(text) }
+  }
+}
 
 // Works out how much a board's glass weave skews a differential pair. Lengths are in mm.
 pub data Options {
@@ -16,16 +33,24 @@ pub data Options {
   resin: Dk,             // the resin's dielectric constant
   width: Length,         // the width of each trace
   spacing: Length,       // the gap between the two traces
-  angle: F64 = 0.0,      // turns the route counterclockwise on the weave
+  angle: GivenAngle?,    // turns the route counterclockwise on the weave (0 by default)
   seed: u64 = 1,         // chooses where the bundles lie and how they wander
   wander: Millimeters?,  // the furthest that a bundle strays (a tenth of the pitch by default)
   planes: Length = 0.3,  // the distance between the planes above and below the pair
   step: Length = 0.02,   // the length of each step, with a warning above a tenth of the pitch
+  boards: BoardCount?,   // studies this many boards, with seeds from --seed up (1 by default)
   out: cli.File?,        // where to save the plots (skew.svg by default)
 }
   where points.any(point => point != points[0]), "the route needs at least two different points",
     bundle_width <= pitch, "--bundle-width can't be more than --pitch",
-    0 <= (wander else 0) <= pitch, "--wander has to be from 0 to --pitch"
+    0 <= (wander else 0) <= pitch, "--wander has to be from 0 to --pitch",
+    boards is none or study_angle(angle) is not none,
+    "in a study, --angle has to be from -360 to 360, with at most 6 decimal places",
+    has_seeds(seed, boards else 1), "--seed and --boards run past the largest seed"
+
+fn study_angle(given: GivenAngle?) -> Angle? {
+  if given is some(angle) { angle.exact } else { 0 }
+}
 
 pub Options is cli.Cli {
   points as "POINT",
@@ -49,7 +74,14 @@ pub fn Options.board(self) -> Board {
     laminate: Laminate { glass: @glass, resin: @resin },
     line: Stripline { width: @width, spacing: @spacing, planes: @planes },
     route: route.segments(@points),
-    angle: @angle,
+    angle: @angle?.degrees else 0.0,
     step: @step,
   }
+}
+
+// Returns none for a single run.
+pub fn Options.plan(self) -> Plan? {
+  boards = try @boards
+  angle = study_angle(@angle) else panic("a study's angle is checked as it's read")
+  Plan { angle, boards, first_seed: @seed }
 }

@@ -1,6 +1,7 @@
 // What the command prints.
+import ./study { Study }
 import ./totals { Totals }
-import ./units { Femtoseconds, millimeters_text }
+import ./units { Femtoseconds, degrees_text, millimeters_text }
 
 // Three decimal places hold a number of femtoseconds exactly.
 type Picoseconds = Decimal(3)
@@ -25,6 +26,19 @@ pub fn text(totals: Totals) -> Text {
     P delay  {picoseconds_text(totals.p_delay)}
     N delay  {picoseconds_text(totals.n_delay)}
     skew     {skew_text(totals.skew)}
+    """
+}
+
+// `totals` are those of the chosen angle's worst board.
+pub fn study_text(study: Study, totals: Totals) -> Text {
+  chosen = study.chosen
+  worst = picoseconds_text(chosen.worst)
+  median = picoseconds_text(chosen.median)
+  board = "--angle {degrees_text(chosen.worst_board.angle)} --seed {chosen.worst_board.seed}"
+  """
+    angle {degrees_text(chosen.angle)}: worst {worst}, median {median}
+    chosen   angle {degrees_text(chosen.angle)}, whose worst board is {board}
+    {text(totals)}
     """
 }
 

@@ -1,0 +1,31 @@
+// Which boards a study tries.
+import ./board { Board }
+import ./units { Angle, Degrees }
+import ./weave { Weave }
+
+pub type BoardCount = Int where 1 <= it <= 10_000, "has to be from 1 to 10,000"
+
+// Says whether there's a seed for each board, counting up from the first.
+pub fn has_seeds(first_seed: u64, boards: BoardCount) -> Bool {
+  first_seed <= u64.max_value() - u64(boards - 1)
+}
+
+pub data Plan { angle: Angle, boards: BoardCount, first_seed: u64 }
+  where has_seeds(first_seed, boards)
+
+// One board of a study, as the `--angle` and `--seed` of a single run would name it.
+pub data Sample { angle: Degrees, seed: u64 }
+
+// Returns the board with this index, counted from 0, at one of the study's angles.
+pub fn Plan.sample(self, angle: Angle, index: Int) -> Sample {
+  require 0 <= index < @boards
+
+  Sample { angle, seed: @first_seed + u64(index) }
+}
+
+// Lays a design at this angle, on this seed's cloth.
+pub fn Sample.board(self, design: Board) -> Board {
+  // This is the float that a single run reads from the angle's text.
+  angle = F64.from_decimal(@angle.units, -6)
+  Board { ..design, weave: Weave(design.weave.cloth, @seed), angle }
+}

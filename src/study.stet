@@ -1,0 +1,37 @@
+// Walks every board of a plan, and finds the worst.
+import parallel
+import ./board { Board }
+import ./plan { Plan, Sample }
+import ./units { Angle, Femtoseconds }
+
+// How the boards at one angle came out. `worst` and `median` are sizes of skew.
+pub data Outcome { angle: Angle, worst_board: Sample, worst: Femtoseconds, median: Femtoseconds }
+
+// Takes the size of each board's skew, in the order of their seeds.
+fn Outcome.new(plan: Plan, angle: Angle, sizes: [Femtoseconds]) -> Outcome {
+  require sizes.size == plan.boards
+
+  worst = sizes.find_max_by(size => size) else panic("a study has a board")
+  Outcome {
+    angle,
+    worst_board: plan.sample(angle, worst),
+    worst: sizes[worst],
+    median: sizes.sorted()[sizes.size / 2],
+  }
+}
+
+fn skew_size(design: Board, sample: Sample) -> Femtoseconds {
+  sample.board(design).walk(_ => {}).skew.abs()
+}
+
+fn try_angle(design: Board, plan: Plan, angle: Angle) -> Outcome {
+  sizes = parallel.filled_by(plan.boards, index => skew_size(design, plan.sample(angle, index)))
+  Outcome(plan, angle, sizes)
+}
+
+pub type Study { pub readonly plan: Plan, pub readonly chosen: Outcome }
+
+// The plan's angles and seeds take the place of the design's own.
+pub fn Study.new(design: Board, plan: Plan) -> Study {
+  Study { plan, chosen: try_angle(design, plan, plan.angle) }
+}

@@ -1,0 +1,69 @@
+// These tests run studies through the real main.
+import server/scenarios { CommandResult, read_file, run_command }
+import ./main
+
+const stack_up = "--pitch 0.42 --bundle-width 0.25 --glass 6.1 --resin 3 --width 0.1 --spacing 0.12"
+
+fn with_tool(scene: fn()) { scenarios.run(main.main, autostart: false, scene) }
+
+// An option here overrides the stack-up's.
+fn run(arguments: Str) -> CommandResult { run_command("{stack_up} {arguments}") }
+
+fn printed(lines: [Str]) -> CommandResult { CommandResult { stdout: lines.join("\n") + "\n" } }
+
+fn expect_refusal(arguments: Str, message: Str) {
+  expect run("{arguments} -o refused.svg 0,0 10,0")
+    == CommandResult { exit_code: 2, stderr: "weave-skew: {message} (see --help)\n" }
+  expect read_file("refused.svg") is none
+}
+
+test "a study names the worst of its boards, and gives that board's summary" with scenarios {
+  with_tool(() => {
+    expect run("--wander 0 --boards 20 --angle 1 --seed 7 0,0 30,0 40,10") == printed([
+      "angle 1: worst 6.592 ps, median 4.595 ps",
+      "chosen   angle 1, whose worst board is --angle 1 --seed 24",
+      "route    44.142136 mm in 2,208 steps",
+      "P delay  298.563 ps",
+      "N delay  305.155 ps",
+      "skew     -6.592 ps (N arrives later)",
+    ])
+  })
+}
+
+test "a study has from 1 to 10,000 boards, each with a seed" with scenarios {
+  with_tool(() => {
+    for count in ["0", "-1", "10001"] {
+      expect_refusal("--boards {count}", "--boards: has to be from 1 to 10,000")
+    }
+
+    past = "--seed and --boards run past the largest seed"
+    expect_refusal("--wander 0 --boards 3 --seed 18446744073709551614", past)
+    expect run("--boards 10000 --seed 18446744073709541616 0,0 0.02,0").exit_code == 0
+    expect_refusal("--boards 10000 --seed 18446744073709541617", past)
+  })
+}
+
+test "only a study limits its angle" with scenarios {
+  with_tool(() => {
+    message = "in a study, --angle has to be from -360 to 360, with at most 6 decimal places"
+    for angle in ["360.000001", "-361", "0.0000001", "1e-999", "1.00000000000000000001", "1e300"] {
+      expect_refusal("--boards 1 --angle {angle}", message)
+      expect run("--angle {angle} 0,0 1,0").exit_code == 0
+    }
+  })
+}
+
+test "an angle is printed with no trailing zeros, and never as -0" with scenarios {
+  with_tool(() => {
+    (given, shown) = each(
+      ("-0.0", "0"),
+      ("-360.00", "-360"),
+      ("1e-6", "0.000001"),
+      ("+.50", "0.5"),
+      ("1e2", "100"),
+    )
+    lines = run("--boards 1 --angle {given} 0,0 1,0").stdout.lines()
+    expect lines[0].starts_with("angle {shown}: ")
+    expect lines[1] == "chosen   angle {shown}, whose worst board is --angle {shown} --seed 1"
+  })
+}
