@@ -5,6 +5,7 @@ import ./laminate { Dk, Laminate }
 import ./plan { BoardCount, Plan, has_seeds }
 import ./route { Point }
 import ./stripline { Stripline }
+import ./sweep { Sweep }
 import ./units { Angle, Length, Millimeters }
 import ./weave { Cloth, Weave }
 
@@ -39,11 +40,13 @@ pub data Options {
   planes: Length = 0.3,  // the distance between the planes above and below the pair
   step: Length = 0.02,   // the length of each step, with a warning above a tenth of the pitch
   boards: BoardCount?,   // studies this many boards, with seeds from --seed up (1 by default)
+  angles: Sweep?,        // studies each of these angles, in place of --angle
   out: cli.File?,        // where to save the plots (skew.svg by default)
 }
   where points.any(point => point != points[0]), "the route needs at least two different points",
     bundle_width <= pitch, "--bundle-width can't be more than --pitch",
     0 <= (wander else 0) <= pitch, "--wander has to be from 0 to --pitch",
+    angle is none or angles is none, "--angle and --angles can't both be given",
     boards is none or study_angle(angle) is not none,
     "in a study, --angle has to be from -360 to 360, with at most 6 decimal places",
     has_seeds(seed, boards else 1), "--seed and --boards run past the largest seed"
@@ -64,6 +67,7 @@ pub Options is cli.Cli {
   wander as "--wander MM",
   planes as "--planes MM",
   step as "--step MM",
+  angles as "--angles FROM:TO:BY",
   out as "-o --out FILE"
 }
 
@@ -81,7 +85,13 @@ pub fn Options.board(self) -> Board {
 
 // Returns none for a single run.
 pub fn Options.plan(self) -> Plan? {
-  boards = try @boards
-  angle = study_angle(@angle) else panic("a study's angle is checked as it's read")
-  Plan { angle, boards, first_seed: @seed }
+  if @boards is none and @angles is none { return none }
+
+  angles: List<Angle> = if @angles is some(range) {
+    sweep.angles(range)
+  } else {
+    [study_angle(@angle) else panic("a study's angle is checked as it's read")]
+  }
+
+  Plan { angles, boards: @boards else 1, first_seed: @seed }
 }

@@ -10,8 +10,8 @@ pub fn has_seeds(first_seed: u64, boards: BoardCount) -> Bool {
   first_seed <= u64.max_value() - u64(boards - 1)
 }
 
-pub data Plan { angle: Angle, boards: BoardCount, first_seed: u64 }
-  where has_seeds(first_seed, boards)
+pub data Plan { angles: List<Angle>, boards: BoardCount, first_seed: u64 }
+  where angles.size > 0, has_seeds(first_seed, boards)
 
 // One board of a study, as the `--angle` and `--seed` of a single run would name it.
 pub data Sample { angle: Degrees, seed: u64 }

@@ -1,4 +1,4 @@
-// Walks every board of a plan, and finds the worst.
+// Walks every board of a plan, and chooses an angle.
 import parallel
 import ./board { Board }
 import ./plan { Plan, Sample }
@@ -29,9 +29,22 @@ fn try_angle(design: Board, plan: Plan, angle: Angle) -> Outcome {
   Outcome(plan, angle, sizes)
 }
 
-pub type Study { pub readonly plan: Plan, pub readonly chosen: Outcome }
+// Turning wastes panel, so the angle nearest 0 comes first, and then the positive one.
+fn turn(angle: Angle) -> (Int, Bool) { (angle.units.abs(), angle < 0) }
+
+fn choose(outcomes: [Outcome]) -> Outcome {
+  outcomes.min_by(each => (each.worst, turn(each.angle))) else panic("a study has an angle")
+}
+
+// There's an outcome for each of the plan's angles.
+pub type Study {
+  pub readonly plan: Plan,
+  pub readonly outcomes: List<Outcome>,
+  pub readonly chosen: Outcome,
+}
 
 // The plan's angles and seeds take the place of the design's own.
 pub fn Study.new(design: Board, plan: Plan) -> Study {
-  Study { plan, chosen: try_angle(design, plan, plan.angle) }
+  outcomes = parallel.map(plan.angles, angle => try_angle(design, plan, angle))
+  Study { plan, outcomes, chosen: choose(outcomes) }
 }

@@ -1,5 +1,5 @@
 fn outcome_of(sizes: [Femtoseconds]) -> Outcome {
-  Outcome(Plan { angle: 2, boards: sizes.size, first_seed: 10 }, 2, sizes)
+  Outcome(Plan { angles: [2], boards: sizes.size, first_seed: 10 }, 2, sizes)
 }
 
 test "the worst board has the lowest seed in a tie" {
@@ -12,4 +12,16 @@ test "the median is the middle size, or the larger of the middle two" {
   expect outcome_of([7, 2]).median == 7
   expect outcome_of([9, 1, 4]).median == 4
   expect outcome_of([5, 9, 1, 4]).median == 5
+}
+
+// Takes each angle, and its worst skew.
+fn chosen_angle(worsts: [(Angle, Femtoseconds)]) -> Angle {
+  plan = Plan { angles: worsts.map(each => each.0), boards: 1, first_seed: 1 }
+  choose(worsts.map(((angle, worst)) => Outcome(plan, angle, [worst]))).angle
+}
+
+test "the smallest worst is chosen, then the angle nearest 0, then the positive one" {
+  expect chosen_angle([(0, 9), (1, 5), (2, 4), (3, 6)]) == 2
+  expect chosen_angle([(-3, 4), (-1, 4), (0, 5), (2, 4)]) == -1
+  expect chosen_angle([(-1, 4), (0, 5), (1, 4)]) == 1
 }

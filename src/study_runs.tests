@@ -67,3 +67,45 @@ test "an angle is printed with no trailing zeros, and never as -0" with scenario
     expect lines[1] == "chosen   angle {shown}, whose worst board is --angle {shown} --seed 1"
   })
 }
+
+test "each angle is printed in rising order, and the smallest worst is chosen" with scenarios {
+  with_tool(() => {
+    expect run("--wander 0 --boards 10 --angles 0.1:0.7:0.2 0,0 50,0").stdout.lines()[..5] == [
+      "angle 0.1: worst 56.206 ps, median 46.610 ps",
+      "angle 0.3: worst 28.969 ps, median 18.638 ps",
+      "angle 0.5: worst 2.214 ps, median 2.133 ps",
+      "angle 0.7: worst 13.643 ps, median 4.862 ps",
+      "chosen   angle 0.5, whose worst board is --angle 0.5 --seed 5",
+    ]
+  })
+}
+
+test "a sweep has 1,000 angles at most" with scenarios {
+  with_tool(() => {
+    lines = run("--angles 0:0.999999:0.001 0,0 0.02,0").stdout.lines()
+    expect lines.size == 1005 and lines[999].starts_with("angle 0.999: ")
+    for range in ["0:1:0.001", "-360:360:0.000001"] {
+      expect_refusal("--angles {range}", "--angles: can't give more than 1,000 angles")
+    }
+  })
+}
+
+test "a sweep that makes no sense is refused" with scenarios {
+  with_tool(() => {
+    expect_refusal(
+      "--wander 0 --angle 0 --angles 0:10:5",
+      "--angle and --angles can't both be given",
+    )
+    expect_refusal("--angles 0:0:0", "--angles: BY has to be above 0")
+    expect_refusal("--angles 0:1:-1", "--angles: BY has to be above 0")
+    expect_refusal("--angles 0.000001:0:1", "--angles: FROM can't be more than TO")
+
+    form = "has to be FROM:TO:BY in degrees, each from -360 to 360 with at most 6 decimal places"
+    for range in [
+      "1", "0:1", "0:1:1:1", "0::1", "a:b:c", "-361:0:1", "0:360.000001:1", "0:1:361",
+      "0:0:0.0000001",
+    ] {
+      expect_refusal("--angles {range}", "--angles {form}")
+    }
+  })
+}

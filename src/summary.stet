@@ -1,5 +1,5 @@
 // What the command prints.
-import ./study { Study }
+import ./study { Outcome, Study }
 import ./totals { Totals }
 import ./units { Femtoseconds, degrees_text, millimeters_text }
 
@@ -29,17 +29,22 @@ pub fn text(totals: Totals) -> Text {
     """
 }
 
+fn outcome_line(outcome: Outcome) -> Text {
+  sizes = "worst {picoseconds_text(outcome.worst)}, median {picoseconds_text(outcome.median)}"
+  "angle {degrees_text(outcome.angle)}: {sizes}"
+}
+
+fn choice_line(chosen: Outcome) -> Text {
+  board = "--angle {degrees_text(chosen.worst_board.angle)} --seed {chosen.worst_board.seed}"
+  "chosen   angle {degrees_text(chosen.angle)}, whose worst board is {board}"
+}
+
 // `totals` are those of the chosen angle's worst board.
 pub fn study_text(study: Study, totals: Totals) -> Text {
-  chosen = study.chosen
-  worst = picoseconds_text(chosen.worst)
-  median = picoseconds_text(chosen.median)
-  board = "--angle {degrees_text(chosen.worst_board.angle)} --seed {chosen.worst_board.seed}"
-  """
-    angle {degrees_text(chosen.angle)}: worst {worst}, median {median}
-    chosen   angle {degrees_text(chosen.angle)}, whose worst board is {board}
-    {text(totals)}
-    """
+  var lines = study.outcomes.map(outcome_line)
+  lines.push(choice_line(study.chosen))
+  lines.push(text(totals))
+  lines.join("\n")
 }
 
 expect skew_text(12_345) == "12.345 ps (P arrives later)"
