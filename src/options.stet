@@ -2,7 +2,7 @@
 import cli
 import ./board { Board }
 import ./laminate { Dk, Laminate }
-import ./plan { BoardCount, Plan, has_seeds }
+import ./plan { BoardCount, Plan, Tolerance, has_seeds }
 import ./route { Point }
 import ./stripline { Stripline }
 import ./sweep { Sweep }
@@ -41,13 +41,15 @@ pub data Options {
   step: Length = 0.02,   // the length of each step, with a warning above a tenth of the pitch
   boards: BoardCount?,   // studies this many boards, with seeds from --seed up (1 by default)
   angles: Sweep?,        // studies each of these angles, in place of --angle
-  out: cli.File?,        // where to save the plots (skew.svg by default)
+  // spreads a study's boards this far either side of each angle (0 by default)
+  tolerance: Tolerance?,
+  out: cli.File?,  // where to save the plots (skew.svg by default)
 }
   where points.any(point => point != points[0]), "the route needs at least two different points",
     bundle_width <= pitch, "--bundle-width can't be more than --pitch",
     0 <= (wander else 0) <= pitch, "--wander has to be from 0 to --pitch",
     angle is none or angles is none, "--angle and --angles can't both be given",
-    boards is none or study_angle(angle) is not none,
+    (boards is none and tolerance is none) or study_angle(angle) is not none,
     "in a study, --angle has to be from -360 to 360, with at most 6 decimal places",
     has_seeds(seed, boards else 1), "--seed and --boards run past the largest seed"
 
@@ -68,6 +70,7 @@ pub Options is cli.Cli {
   planes as "--planes MM",
   step as "--step MM",
   angles as "--angles FROM:TO:BY",
+  tolerance as "--tolerance DEGREES",
   out as "-o --out FILE"
 }
 
@@ -85,7 +88,7 @@ pub fn Options.board(self) -> Board {
 
 // Returns none for a single run.
 pub fn Options.plan(self) -> Plan? {
-  if @boards is none and @angles is none { return none }
+  if @boards is none and @angles is none and @tolerance is none { return none }
 
   angles: List<Angle> = if @angles is some(range) {
     sweep.angles(range)
@@ -93,5 +96,5 @@ pub fn Options.plan(self) -> Plan? {
     [study_angle(@angle) else panic("a study's angle is checked as it's read")]
   }
 
-  Plan { angles, boards: @boards else 1, first_seed: @seed }
+  Plan { angles, boards: @boards else 1, first_seed: @seed, tolerance: @tolerance else 0 }
 }

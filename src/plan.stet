@@ -4,13 +4,14 @@ import ./units { Angle, Degrees }
 import ./weave { Weave }
 
 pub type BoardCount = Int where 1 <= it <= 10_000, "has to be from 1 to 10,000"
+pub type Tolerance = Degrees where 0 <= it <= 360, "has to be from 0 to 360"
 
 // Says whether there's a seed for each board, counting up from the first.
 pub fn has_seeds(first_seed: u64, boards: BoardCount) -> Bool {
   first_seed <= u64.max_value() - u64(boards - 1)
 }
 
-pub data Plan { angles: List<Angle>, boards: BoardCount, first_seed: u64 }
+pub data Plan { angles: List<Angle>, boards: BoardCount, first_seed: u64, tolerance: Tolerance = 0 }
   where angles.size > 0, has_seeds(first_seed, boards)
 
 // One board of a study, as the `--angle` and `--seed` of a single run would name it.
@@ -20,7 +21,10 @@ pub data Sample { angle: Degrees, seed: u64 }
 pub fn Plan.sample(self, angle: Angle, index: Int) -> Sample {
   require 0 <= index < @boards
 
-  Sample { angle, seed: @first_seed + u64(index) }
+  // The boards spread evenly across the tolerance. Division rounds toward zero.
+  gaps = @boards - 1
+  offset = if gaps == 0 { 0 } else { @tolerance.units * (2 * index - gaps) / gaps }
+  Sample { angle: angle + Degrees.units(offset), seed: @first_seed + u64(index) }
 }
 
 // Lays a design at this angle, on this seed's cloth.

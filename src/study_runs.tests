@@ -47,7 +47,10 @@ test "only a study limits its angle" with scenarios {
   with_tool(() => {
     message = "in a study, --angle has to be from -360 to 360, with at most 6 decimal places"
     for angle in ["360.000001", "-361", "0.0000001", "1e-999", "1.00000000000000000001", "1e300"] {
-      expect_refusal("--boards 1 --angle {angle}", message)
+      for option in ["--boards 1", "--tolerance 0"] {
+        expect_refusal("{option} --angle {angle}", message)
+      }
+
       expect run("--angle {angle} 0,0 1,0").exit_code == 0
     }
   })
@@ -107,5 +110,25 @@ test "a sweep that makes no sense is refused" with scenarios {
     ] {
       expect_refusal("--angles {range}", "--angles {form}")
     }
+  })
+}
+
+test "the worst board is named by its own angle, which the tolerance has moved" with scenarios {
+  with_tool(() => {
+    lines = run("--wander 0 --boards 7 --angles -0.5:2:1 --tolerance 0.5 0,0 50,0").stdout.lines()
+    expect lines[3] == "chosen   angle 1.5, whose worst board is --angle 1.166667 --seed 2"
+    expect lines[4..] == run("--wander 0 --angle 1.166667 --seed 2 0,0 50,0").stdout.lines()
+  })
+}
+
+test "a tolerance is from 0 to 360, with at most 6 decimal places" with scenarios {
+  with_tool(() => {
+    expect run("--tolerance 360 0,0 1,0").stdout.starts_with("angle 0: ")
+    expect_refusal("--tolerance -0.000001", "--tolerance: has to be from 0 to 360")
+    expect_refusal("--tolerance 360.000001", "--tolerance: has to be from 0 to 360")
+    expect_refusal(
+      "--tolerance 0.0000001",
+      "--tolerance has to be a number with at most 6 decimal places",
+    )
   })
 }
