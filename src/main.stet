@@ -91,5 +91,5 @@ fn main() -> u8 {
 
   if plots_take_stdout { io.print_error(printed) } else { Console.print(printed) }
   if board.has_coarse_step() { io.print_error(warning) }
-  0
+  if studied is some(found) and found.misses_budget() { 3 } else { 0 }
 }

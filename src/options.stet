@@ -2,7 +2,7 @@
 import cli
 import ./board { Board }
 import ./laminate { Dk, Laminate }
-import ./plan { BoardCount, Plan, Tolerance, has_seeds }
+import ./plan { BoardCount, Budget, Plan, Tolerance, has_seeds }
 import ./route { Point }
 import ./stripline { Stripline }
 import ./sweep { Sweep }
@@ -27,31 +27,35 @@ pub GivenAngle is FromText {
 
 // Works out how much a board's glass weave skews a differential pair. Lengths are in mm.
 pub data Options {
-  points: List<Point>,   // X,Y of each corner of the pair's centerline, in order
-  pitch: Length,         // from the center of one glass bundle to the next
-  bundle_width: Length,  // the width of a glass bundle
-  glass: Dk,             // the glass's dielectric constant
-  resin: Dk,             // the resin's dielectric constant
-  width: Length,         // the width of each trace
-  spacing: Length,       // the gap between the two traces
-  angle: GivenAngle?,    // turns the route counterclockwise on the weave (0 by default)
-  seed: u64 = 1,         // chooses where the bundles lie and how they wander
-  wander: Millimeters?,  // the furthest that a bundle strays (a tenth of the pitch by default)
-  planes: Length = 0.3,  // the distance between the planes above and below the pair
-  step: Length = 0.02,   // the length of each step, with a warning above a tenth of the pitch
-  boards: BoardCount?,   // studies this many boards, with seeds from --seed up (1 by default)
-  angles: Sweep?,        // studies each of these angles, in place of --angle
-  // spreads a study's boards this far either side of each angle (0 by default)
-  tolerance: Tolerance?,
-  out: cli.File?,  // where to save the plots (skew.svg by default)
+  points: List<Point>,    // X,Y of each corner of the pair's centerline, in order
+  pitch: Length,          // from the center of one glass bundle to the next
+  bundle_width: Length,   // the width of a glass bundle
+  glass: Dk,              // the glass's dielectric constant
+  resin: Dk,              // the resin's dielectric constant
+  width: Length,          // the width of each trace
+  spacing: Length,        // the gap between the two traces
+  angle: GivenAngle?,     // turns the route counterclockwise on the weave (0 by default)
+  seed: u64 = 1,          // chooses where the bundles lie and how they wander
+  wander: Millimeters?,   // the furthest that a bundle strays (a tenth of the pitch by default)
+  planes: Length = 0.3,   // the distance between the planes above and below the pair
+  step: Length = 0.02,    // the length of each step, with a warning above a tenth of the pitch
+  boards: BoardCount?,    // studies this many boards, with seeds from --seed up (1 by default)
+  angles: Sweep?,         // studies each of these angles, in place of --angle
+  tolerance: Tolerance?,  // studies boards up to this far off each angle (0 by default)
+  budget: Budget?,        // studies how many boards have more skew, and exits with 3 if it's missed
+  out: cli.File?,         // where to save the plots (skew.svg by default)
 }
   where points.any(point => point != points[0]), "the route needs at least two different points",
     bundle_width <= pitch, "--bundle-width can't be more than --pitch",
     0 <= (wander else 0) <= pitch, "--wander has to be from 0 to --pitch",
     angle is none or angles is none, "--angle and --angles can't both be given",
-    (boards is none and tolerance is none) or study_angle(angle) is not none,
+    not is_study(boards, angles, tolerance, budget) or study_angle(angle) is not none,
     "in a study, --angle has to be from -360 to 360, with at most 6 decimal places",
     has_seeds(seed, boards else 1), "--seed and --boards run past the largest seed"
+
+fn is_study(boards: BoardCount?, angles: Sweep?, tolerance: Tolerance?, budget: Budget?) -> Bool {
+  boards is not none or angles is not none or tolerance is not none or budget is not none
+}
 
 fn study_angle(given: GivenAngle?) -> Angle? {
   if given is some(angle) { angle.exact } else { 0 }
@@ -71,6 +75,7 @@ pub Options is cli.Cli {
   step as "--step MM",
   angles as "--angles FROM:TO:BY",
   tolerance as "--tolerance DEGREES",
+  budget as "--budget PS",
   out as "-o --out FILE"
 }
 
@@ -88,7 +93,7 @@ pub fn Options.board(self) -> Board {
 
 // Returns none for a single run.
 pub fn Options.plan(self) -> Plan? {
-  if @boards is none and @angles is none and @tolerance is none { return none }
+  if not is_study(@boards, @angles, @tolerance, @budget) { return none }
 
   angles: List<Angle> = if @angles is some(range) {
     sweep.angles(range)
@@ -96,5 +101,11 @@ pub fn Options.plan(self) -> Plan? {
     [study_angle(@angle) else panic("a study's angle is checked as it's read")]
   }
 
-  Plan { angles, boards: @boards else 1, first_seed: @seed, tolerance: @tolerance else 0 }
+  Plan {
+    angles,
+    boards: @boards else 1,
+    first_seed: @seed,
+    tolerance: @tolerance else 0,
+    budget: @budget,
+  }
 }

@@ -1,18 +1,24 @@
 // Which boards a study tries.
 import ./board { Board }
-import ./units { Angle, Degrees }
+import ./units { Angle, Degrees, Picoseconds }
 import ./weave { Weave }
 
 pub type BoardCount = Int where 1 <= it <= 10_000, "has to be from 1 to 10,000"
 pub type Tolerance = Degrees where 0 <= it <= 360, "has to be from 0 to 360"
+pub type Budget = Picoseconds where it >= 0, "has to be 0 or more"
 
 // Says whether there's a seed for each board, counting up from the first.
 pub fn has_seeds(first_seed: u64, boards: BoardCount) -> Bool {
   first_seed <= u64.max_value() - u64(boards - 1)
 }
 
-pub data Plan { angles: List<Angle>, boards: BoardCount, first_seed: u64, tolerance: Tolerance = 0 }
-  where angles.size > 0, has_seeds(first_seed, boards)
+pub data Plan {
+  angles: List<Angle>,
+  boards: BoardCount,
+  first_seed: u64,
+  tolerance: Tolerance = 0,
+  budget: Budget? = none,
+} where angles.size > 0, has_seeds(first_seed, boards)
 
 // One board of a study, as the `--angle` and `--seed` of a single run would name it.
 pub data Sample { angle: Degrees, seed: u64 }

@@ -5,7 +5,16 @@ import ./plan { Plan, Sample }
 import ./units { Angle, Femtoseconds }
 
 // How the boards at one angle came out. `worst` and `median` are sizes of skew.
-pub data Outcome { angle: Angle, worst_board: Sample, worst: Femtoseconds, median: Femtoseconds }
+// `over_budget` counts boards, and is none if there's no budget.
+pub data Outcome {
+  angle: Angle,
+  worst_board: Sample,
+  worst: Femtoseconds,
+  median: Femtoseconds,
+  over_budget: Int?,
+}
+
+fn Outcome.meets_budget(self) -> Bool { @over_budget == 0 }
 
 // Takes the size of each board's skew, in the order of their seeds.
 fn Outcome.new(plan: Plan, angle: Angle, sizes: [Femtoseconds]) -> Outcome {
@@ -17,6 +26,7 @@ fn Outcome.new(plan: Plan, angle: Angle, sizes: [Femtoseconds]) -> Outcome {
     worst_board: plan.sample(angle, worst),
     worst: sizes[worst],
     median: sizes.sorted()[sizes.size / 2],
+    over_budget: plan.budget.map(budget => sizes.count(size => size > budget.units)),
   }
 }
 
@@ -33,6 +43,9 @@ fn try_angle(design: Board, plan: Plan, angle: Angle) -> Outcome {
 fn turn(angle: Angle) -> (Int, Bool) { (angle.units.abs(), angle < 0) }
 
 fn choose(outcomes: [Outcome]) -> Outcome {
+  meeting = outcomes.filter(each => each.meets_budget())
+  if meeting.min_by(each => turn(each.angle)) is some(nearest) { return nearest }
+
   outcomes.min_by(each => (each.worst, turn(each.angle))) else panic("a study has an angle")
 }
 
@@ -48,3 +61,6 @@ pub fn Study.new(design: Board, plan: Plan) -> Study {
   outcomes = parallel.map(plan.angles, angle => try_angle(design, plan, angle))
   Study { plan, outcomes, chosen: choose(outcomes) }
 }
+
+// A study with no budget can't miss it.
+pub fn Study.misses_budget(self) -> Bool { @plan.budget is not none and not @chosen.meets_budget() }

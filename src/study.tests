@@ -1,5 +1,7 @@
-fn outcome_of(sizes: [Femtoseconds]) -> Outcome {
-  Outcome(Plan { angles: [2], boards: sizes.size, first_seed: 10 }, 2, sizes)
+import ./plan { Budget }
+
+fn outcome_of(sizes: [Femtoseconds], budget: Budget? = none) -> Outcome {
+  Outcome(Plan { angles: [2], boards: sizes.size, first_seed: 10, budget }, 2, sizes)
 }
 
 test "the worst board has the lowest seed in a tie" {
@@ -15,8 +17,8 @@ test "the median is the middle size, or the larger of the middle two" {
 }
 
 // Takes each angle, and its worst skew.
-fn chosen_angle(worsts: [(Angle, Femtoseconds)]) -> Angle {
-  plan = Plan { angles: worsts.map(each => each.0), boards: 1, first_seed: 1 }
+fn chosen_angle(worsts: [(Angle, Femtoseconds)], budget: Budget? = none) -> Angle {
+  plan = Plan { angles: worsts.map(each => each.0), boards: 1, first_seed: 1, budget }
   choose(worsts.map(((angle, worst)) => Outcome(plan, angle, [worst]))).angle
 }
 
@@ -24,4 +26,19 @@ test "the smallest worst is chosen, then the angle nearest 0, then the positive 
   expect chosen_angle([(0, 9), (1, 5), (2, 4), (3, 6)]) == 2
   expect chosen_angle([(-3, 4), (-1, 4), (0, 5), (2, 4)]) == -1
   expect chosen_angle([(-1, 4), (0, 5), (1, 4)]) == 1
+}
+
+test "a board is only over budget if its skew is greater" {
+  expect outcome_of([4, 5, 6, 6], budget: 0.005).over_budget == 2
+  expect outcome_of([0, 1], budget: 0).over_budget == 1
+}
+
+test "of the angles that meet a budget, the nearest 0 is chosen, and not the best" {
+  expect chosen_angle([(0, 9), (1, 5), (2, 4)], budget: 0.005) == 1
+  expect chosen_angle([(-2, 1), (-1, 5), (0, 6), (2, 1)], budget: 0.005) == -1
+  expect chosen_angle([(-1, 1), (0, 6), (1, 5)], budget: 0.005) == 1
+}
+
+test "if no angle meets the budget, the smallest worst is chosen" {
+  expect chosen_angle([(0, 9), (1, 5), (2, 4), (3, 4)], budget: 0.003) == 2
 }

@@ -4,12 +4,17 @@ import ./main
 
 const stack_up = "--pitch 0.42 --bundle-width 0.25 --glass 6.1 --resin 3 --width 0.1 --spacing 0.12"
 
+const warning_line =
+  "weave-skew: warning: --step is more than a tenth of --pitch, so this skew may be far off\n"
+
 fn with_tool(scene: fn()) { scenarios.run(main.main, autostart: false, scene) }
 
 // An option here overrides the stack-up's.
 fn run(arguments: Str) -> CommandResult { run_command("{stack_up} {arguments}") }
 
-fn printed(lines: [Str]) -> CommandResult { CommandResult { stdout: lines.join("\n") + "\n" } }
+fn printed(lines: [Str], exit_code: u8 = 0) -> CommandResult {
+  CommandResult { exit_code, stdout: lines.join("\n") + "\n" }
+}
 
 fn expect_refusal(arguments: Str, message: Str) {
   expect run("{arguments} -o refused.svg 0,0 10,0")
@@ -47,7 +52,7 @@ test "only a study limits its angle" with scenarios {
   with_tool(() => {
     message = "in a study, --angle has to be from -360 to 360, with at most 6 decimal places"
     for angle in ["360.000001", "-361", "0.0000001", "1e-999", "1.00000000000000000001", "1e300"] {
-      for option in ["--boards 1", "--tolerance 0"] {
+      for option in ["--boards 1", "--tolerance 0", "--budget 1"] {
         expect_refusal("{option} --angle {angle}", message)
       }
 
@@ -130,5 +135,125 @@ test "a tolerance is from 0 to 360, with at most 6 decimal places" with scenario
       "--tolerance 0.0000001",
       "--tolerance has to be a number with at most 6 decimal places",
     )
+  })
+}
+
+test "the least turn that meets the budget is chosen" with scenarios {
+  with_tool(() => {
+    result = run("--boards 50 --angles 0:6:2 --tolerance 1 --budget 5 0,0 50,0")
+    expect result == printed([
+      "angle 0: worst 53.407 ps, median 8.103 ps, 29 of 50 over budget",
+      "angle 2: worst 12.584 ps, median 2.269 ps, 7 of 50 over budget",
+      "angle 4: worst 3.289 ps, median 0.853 ps, 0 of 50 over budget",
+      "angle 6: worst 1.818 ps, median 0.527 ps, 0 of 50 over budget",
+      "chosen   angle 4, whose worst board is --angle 3 --seed 1",
+      "route    50 mm in 2,500 steps",
+      "P delay  340.268 ps",
+      "N delay  343.557 ps",
+      "skew     -3.289 ps (N arrives later)",
+      "budget   5.000 ps, met",
+    ])
+  })
+}
+
+test "an angle can meet the budget between two that don't" with scenarios {
+  with_tool(() => {
+    result = run("--wander 0 --boards 10 --angles 0.1:0.7:0.2 --budget 3 0,0 50,0")
+    expect result == printed([
+      "angle 0.1: worst 56.206 ps, median 46.610 ps, 9 of 10 over budget",
+      "angle 0.3: worst 28.969 ps, median 18.638 ps, 9 of 10 over budget",
+      "angle 0.5: worst 2.214 ps, median 2.133 ps, 0 of 10 over budget",
+      "angle 0.7: worst 13.643 ps, median 4.862 ps, 6 of 10 over budget",
+      "chosen   angle 0.5, whose worst board is --angle 0.5 --seed 5",
+      "route    50 mm in 2,500 steps",
+      "P delay  342.806 ps",
+      "N delay  340.592 ps",
+      "skew     2.214 ps (P arrives later)",
+      "budget   3.000 ps, met",
+    ])
+  })
+}
+
+test "a study that misses its budget prints as usual, and exits with 3" with scenarios {
+  with_tool(() => {
+    result = run("--wander 0 --boards 7 --angles -0.5:2:1 --tolerance 0.5 --budget 3 0,0 50,0")
+    expect result == printed(
+      [
+        "angle -0.5: worst 58.338 ps, median 8.830 ps, 4 of 7 over budget",
+        "angle 0.5: worst 58.452 ps, median 7.446 ps, 5 of 7 over budget",
+        "angle 1.5: worst 4.971 ps, median 2.105 ps, 2 of 7 over budget",
+        "chosen   angle 1.5, whose worst board is --angle 1.166667 --seed 2",
+        "route    50 mm in 2,500 steps",
+        "P delay  338.809 ps",
+        "N delay  343.780 ps",
+        "skew     -4.971 ps (N arrives later)",
+        "budget   3.000 ps, missed",
+      ],
+      exit_code: 3,
+    )
+  })
+}
+
+test "one material meets a budget of 0, and the positive angle wins" with scenarios {
+  with_tool(() => {
+    boards = "--boards 2 --seed 18446744073709551614"
+    result = run("--glass 3 --wander 0 {boards} --angles -3:3:2 --budget 0 0,0 10,0")
+    expect result == printed([
+      "angle -3: worst 0.000 ps, median 0.000 ps, 0 of 2 over budget",
+      "angle -1: worst 0.000 ps, median 0.000 ps, 0 of 2 over budget",
+      "angle 1: worst 0.000 ps, median 0.000 ps, 0 of 2 over budget",
+      "angle 3: worst 0.000 ps, median 0.000 ps, 0 of 2 over budget",
+      "chosen   angle 1, whose worst board is --angle 1 --seed 18446744073709551614",
+      "route    10 mm in 500 steps",
+      "P delay  57.775 ps",
+      "N delay  57.775 ps",
+      "skew     0.000 ps (the legs arrive together)",
+      "budget   0.000 ps, met",
+    ])
+  })
+}
+
+test "a coarse study warns once, and a femtosecond over the budget misses it" with scenarios {
+  with_tool(() => {
+    lone = "--wander 0 --angle 10 --step 0.42 --tolerance 2 0,0 100,0"
+    missed = printed(
+      [
+        "angle 10: worst 2.506 ps, median 2.506 ps, 1 of 1 over budget",
+        "chosen   angle 10, whose worst board is --angle 10 --seed 1",
+        "route    100 mm in 239 steps",
+        "P delay  678.196 ps",
+        "N delay  680.702 ps",
+        "skew     -2.506 ps (N arrives later)",
+        "budget   2.505 ps, missed",
+      ],
+      exit_code: 3,
+    )
+    expect run("{lone} --budget 2.505") == CommandResult { ..missed, stderr: warning_line }
+    expect read_file("skew.svg") is not none
+    expect run("{lone} --budget 2.506").exit_code == 0
+    expect run("--step 1 --boards 3 --angles 0:2:1 0,0 5,0").stderr == warning_line
+  })
+}
+
+test "a study whose plots can't be saved exits with 1, and prints nothing else" with scenarios {
+  with_tool(() => {
+    unsaved = "weave-skew: can't save the plots: \"missing/a.svg\": no such file or folder\n"
+    expect run("--step 1 --angles 0:2:1 --budget {each("0", "99")} -o missing/a.svg 0,0 5,0")
+      == CommandResult { exit_code: 1, stderr: unsaved }
+  })
+}
+
+test "counts have commas" with scenarios {
+  with_tool(() => {
+    lines = run("--boards 1200 --budget 0 --glass 1000 --bundle-width 0.42 0,0 2,0").stdout.lines()
+    expect lines[0].ends_with(", 1,200 of 1,200 over budget")
+  })
+}
+
+test "a budget is 0 or more, with at most 3 decimal places" with scenarios {
+  with_tool(() => {
+    expect run("--budget 1000000 0,0 1,0").stdout.ends_with("\nbudget   1000000.000 ps, met\n")
+    expect_refusal("--budget -0.001", "--budget: has to be 0 or more")
+    expect_refusal("--budget 0.0001", "--budget has to be a number with at most 3 decimal places")
   })
 }

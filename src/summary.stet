@@ -1,10 +1,7 @@
 // What the command prints.
 import ./study { Outcome, Study }
 import ./totals { Totals }
-import ./units { Femtoseconds, degrees_text, millimeters_text }
-
-// Three decimal places hold a number of femtoseconds exactly.
-type Picoseconds = Decimal(3)
+import ./units { Femtoseconds, Picoseconds, degrees_text, millimeters_text }
 
 fn picoseconds_text(time: Femtoseconds) -> Text { "{Picoseconds.units(time)} ps" }
 
@@ -29,9 +26,11 @@ pub fn text(totals: Totals) -> Text {
     """
 }
 
-fn outcome_line(outcome: Outcome) -> Text {
+fn outcome_line(outcome: Outcome, boards: Int) -> Text {
   sizes = "worst {picoseconds_text(outcome.worst)}, median {picoseconds_text(outcome.median)}"
-  "angle {degrees_text(outcome.angle)}: {sizes}"
+  line = "angle {degrees_text(outcome.angle)}: {sizes}"
+  over = outcome.over_budget else return line
+  "{line}, {over.with_commas()} of {boards.with_commas()} over budget"
 }
 
 fn choice_line(chosen: Outcome) -> Text {
@@ -39,11 +38,18 @@ fn choice_line(chosen: Outcome) -> Text {
   "chosen   angle {degrees_text(chosen.angle)}, whose worst board is {board}"
 }
 
+// Returns none if there's no budget.
+pub fn verdict_text(study: Study) -> Text? {
+  budget = picoseconds_text((try study.plan.budget).units)
+  if study.misses_budget() { "{budget}, missed" } else { "{budget}, met" }
+}
+
 // `totals` are those of the chosen angle's worst board.
 pub fn study_text(study: Study, totals: Totals) -> Text {
-  var lines = study.outcomes.map(outcome_line)
+  var lines = study.outcomes.map(outcome => outcome_line(outcome, study.plan.boards))
   lines.push(choice_line(study.chosen))
   lines.push(text(totals))
+  if verdict_text(study) is some(verdict) { lines.push("budget   {verdict}") }
   lines.join("\n")
 }
 

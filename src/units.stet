@@ -9,6 +9,9 @@ pub type Coordinate = Millimeters where -10_000 <= it <= 10_000
 pub type Nanometers = Int
 pub type Femtoseconds = Int
 
+// Three decimal places hold a number of femtoseconds exactly.
+pub type Picoseconds = Decimal(3)
+
 // A study's angles are counted in whole millionths of a degree, so that they add up exactly too.
 pub type Degrees = Decimal(6)
 pub type Angle = Degrees where -360 <= it <= 360
