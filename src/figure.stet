@@ -7,8 +7,9 @@ import ./close_up { CloseUp }
 import ./profile { Profile, Stretch }
 import ./route
 import ./route_map
+import ./study { Study }
 import ./summary
-import ./units { Femtoseconds, Millimeters, millimeters_text }
+import ./units { Femtoseconds, Millimeters, degrees_text, millimeters_text }
 
 const style: Html = embed "style.html"
 
@@ -96,8 +97,8 @@ fn beside(frame: Frame) -> Frame {
   Frame { ..frame, left: close_left, width: F64(close_columns) }
 }
 
-// Draws the figure, once it has every step.
-pub fn Figure.svg(self, board: Board) -> Text {
+// Draws the figure, once it has every step. In a study, the board is the chosen angle's worst.
+pub fn Figure.svg(self, board: Board, studied: Study?) -> Text {
   title = "Glass weave skew: {summary.skew_text(@skew)}"
   var body = header(title)
   if board.has_coarse_step() { body.add(coarse_step_warning()) }
@@ -119,6 +120,7 @@ pub fn Figure.svg(self, board: Board) -> Text {
 
   body.add(@skew_chart(row_frame(@plots.size)))
   body.add(inputs(board, beside(row_frame(@plots.size))))
+  if studied is some(study) { body.add(study_facts(study)) }
   document: Html = """
     <svg xmlns="http://www.w3.org/2000/svg" viewBox="0 0 {picture_width} {picture_height}">
     <title>{title}</title>
@@ -181,9 +183,26 @@ fn inputs(board: Board, frame: Frame) -> Html {
     ("Seed", "{board.weave.seed}"),
   ]
 
-  var svg = frame.heading("Inputs")
+  list("Inputs", rows, frame, row_height: 19.0)
+}
+
+// Lists what a study tried and found, beside the title.
+fn study_facts(study: Study) -> Html {
+  var rows: List<(Str, Text)> = [
+    ("Chosen angle", "{degrees_text(study.chosen.angle)}°"),
+    ("Boards per angle", study.plan.boards.with_commas()),
+    ("Tolerance", "±{degrees_text(study.plan.tolerance)}°"),
+  ]
+
+  if summary.verdict_text(study) is some(verdict) { rows.push(("Budget", verdict)) }
+  frame = beside(Frame { ..picture_frame, top: 26.0, height: 64.0 })
+  list("The worst board at the chosen angle", rows, frame, row_height: 15.0)
+}
+
+fn list(heading: Str, rows: [(Str, Text)], frame: Frame, row_height: F64) -> Html {
+  var svg = frame.heading(heading)
   for index, (name, value) in rows {
-    y = frame.top + 14.0 + F64(index) * 19.0
+    y = frame.top + 14.0 + F64(index) * row_height
     svg.add(label("note", frame.left, y, name))
     svg.add(label("value", frame.left + 130.0, y, value))
   }

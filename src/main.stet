@@ -79,7 +79,7 @@ fn main() -> u8 {
 
   // This is asked first, since saving replaces the file. If the path is bad, saving says so.
   plots_take_stdout = io.is_same_file(out, "/dev/stdout") catch _ { false }
-  io.save_or_print(out, add => add(plots.svg(board))) catch e {
+  io.save_or_print(out, add => add(plots.svg(board, studied))) catch e {
     return io.report(1, "weave-skew: can't save the plots: {e}")
   }
 

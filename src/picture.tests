@@ -71,6 +71,24 @@ pub fn Picture.panel(self, heading: Str) -> Panel {
   @panels.first_where(panel => panel.heading.text() == heading) else panic("there's no {heading}")
 }
 
+// Expects every text to be clear of all the others.
+pub fn Picture.expect_texts_apart(self) {
+  var boxes = List<(Vec2<F64>, Vec2<F64>)>()
+  for shape in @texts() {
+    (low, high) = shape.text_box()
+    expect boxes.all(
+      ((from, to)) => high.x < from.x or to.x < low.x or high.y < from.y or to.y < low.y
+    )
+
+    boxes.push((low, high))
+  }
+}
+
+pub fn Picture.texts(self) -> List<Shape> {
+  shapes = @panels.flat_map(panel => [panel.heading] + panel.shapes)
+  shapes.filter(shape => shape.source.contains("<text "))
+}
+
 // Returns the color of the sample that's just before these words in the legend.
 pub fn Picture.legend_color(self, words: Str) -> Text {
   shapes = @panels[0].shapes

@@ -242,16 +242,7 @@ test "no text covers another, whatever the route" (corners: ManyCorners, power: 
     scale = (10).pow(power)
     points = (corners + [(0, 0), (1, 0)]).map(((x, y)) => (x * scale, y * scale))
     picture = saved_picture(Design { ..model.readme_design(), points, step: 10 * scale })
-    var boxes = List<(Vec2<F64>, Vec2<F64>)>()
-    for shape in picture.panels.flat_map(panel => [panel.heading] + panel.shapes) {
-      if not shape.source.contains("<text ") { continue }
-      (low, high) = shape.text_box()
-      expect boxes.all(
-        ((from, to)) => high.x < from.x or to.x < low.x or high.y < from.y or to.y < low.y
-      )
-
-      boxes.push((low, high))
-    }
+    picture.expect_texts_apart()
   })
 }
 

@@ -103,9 +103,14 @@ fn expect_single_runs_agree(choices: Choices) {
 
   expect choices.run("{arguments} -o study.svg") == expected
 
-  // The picture is the named board's.
+  // The picture is the named board's, with more after it.
   _ = choices.run(worst.arguments)
-  expect read_file("study.svg") == read_file("skew.svg")
+  single = saved_lines("skew.svg")
+  expect saved_lines("study.svg")[..single.size - 1] == single[..single.size - 1]
+}
+
+fn saved_lines(name: Str) -> List<Text> {
+  (read_file(name) else panic("there's no {name}")).lines().map(line => Text(line))
 }
 
 test "a study says just what single runs of its boards would" (choices: Choices) with scenarios {
