@@ -25,11 +25,44 @@ pub fn polyline(class: Str, points: [Vec2<F64>]) -> Html {
   "<polyline class='{class}' points='{points_text(points)}'/>\n"
 }
 
+pub fn circle(class: Str, center: Vec2<F64>, radius: Int) -> Html {
+  "<circle class='{class}' cx='{pixels(center.x)}' cy='{pixels(center.y)}' r='{radius}'/>\n"
+}
+
 pub fn Frame.rectangle(self, class: Str) -> Html {
   "<rect class='{class}' x='{@left}' y='{@top}' width='{@width}' height='{@height}'/>\n"
 }
 
 pub fn Frame.heading(self, text: Str) -> Html { label("heading", @left, @top - 9.0, text) }
+
+// A fraction runs from 0 at the frame's left or bottom, to 1 at its right or top.
+pub fn Frame.x(self, fraction: F64) -> F64 { @left + fraction * @width }
+pub fn Frame.y(self, fraction: F64) -> F64 { @top + (1.0 - fraction) * @height }
+
+pub fn Frame.upright_line(self, class: Str, fraction: F64) -> Html {
+  polyline(class, [vec2(@x(fraction), @top), vec2(@x(fraction), @top + @height)])
+}
+
+pub fn Frame.level_line(self, class: Str, fraction: F64) -> Html {
+  polyline(class, [vec2(@left, @y(fraction)), vec2(@left + @width, @y(fraction))])
+}
+
+pub fn Frame.x_tick(self, fraction: F64, text: Str) -> Html {
+  var svg = @upright_line("grid", fraction)
+  svg.add(label("tick middle", @x(fraction), @top + @height + 15.0, text))
+  svg
+}
+
+pub fn Frame.y_tick(self, class: Str, fraction: F64, text: Str) -> Html {
+  var svg = @level_line(class, fraction)
+  svg.add(label("tick end", @left - 6.0, @y(fraction) + 4.0, text))
+  svg
+}
+
+// Says what the level axis measures.
+pub fn Frame.caption(self, text: Str) -> Html {
+  label("note middle", @x(0.5), @top + @height + 36.0, text)
+}
 
 // Returns an axis that holds every value of these series.
 pub fn value_axis(series: [Series], least_span: F64) -> Axis {
@@ -62,7 +95,7 @@ pub fn Chart.draw(self, series: [Series], ripple: Nanometers?) -> Html {
   svg
 }
 
-fn Chart.y(self, value: F64) -> F64 { @frame.top + (1.0 - @values.fraction(value)) * @frame.height }
+fn Chart.y(self, value: F64) -> F64 { @frame.y(@values.fraction(value)) }
 
 fn Chart.points(self, values: [F64]) -> List<Vec2<F64>> {
   column_width = @frame.width / F64(values.size)
@@ -73,19 +106,14 @@ fn Chart.points(self, values: [F64]) -> List<Vec2<F64>> {
 }
 
 fn Chart.grid(self, distances: Axis) -> Html {
-  Frame { left, top, width, height } = @frame
   var svg = @frame.rectangle("frame")
   for tick in @values.ticks(6) {
-    y = @y(tick.value)
     class = if tick.value == 0.0 { "zero" } else { "grid" }
-    svg.add(polyline(class, [vec2(left, y), vec2(left + width, y)]))
-    svg.add(label("tick end", left - 6.0, y + 4.0, tick.label))
+    svg.add(@frame.y_tick(class, @values.fraction(tick.value), tick.label))
   }
 
-  for tick in distances.ticks(if width > 500.0 { 12 } else { 6 }) {
-    x = left + distances.fraction(tick.value) * width
-    svg.add(polyline("grid", [vec2(x, top), vec2(x, top + height)]))
-    svg.add(label("tick middle", x, top + height + 15.0, tick.label))
+  for tick in distances.ticks(if @frame.width > 500.0 { 12 } else { 6 }) {
+    svg.add(@frame.x_tick(distances.fraction(tick.value), tick.label))
   }
 
   svg

@@ -135,14 +135,7 @@ fn Figure.skew_chart(self, frame: Frame) -> Html {
   series = [Series { class: "skew", profile: @skews }]
   var svg = frame.heading("Skew so far, P minus N, ps")
   svg.add(Chart { frame, values: chart.value_axis(series, 0.02) }.draw(series, none))
-  svg.add(
-    label(
-      "note middle",
-      frame.left + frame.width / 2.0,
-      frame.top + frame.height + 36.0,
-      "Distance along the route, mm",
-    )
-  )
+  svg.add(frame.caption("Distance along the route, mm"))
   svg
 }
 

@@ -2,7 +2,7 @@
 import markup
 import vectors { Vec2, vec2 }
 import ./board { Board }
-import ./chart { Frame, label, pixels }
+import ./chart { Frame, circle, label }
 import ./profile { Stretch }
 import ./route { Segment }
 import ./units { Nanometers, millimeters_text }
@@ -85,10 +85,6 @@ fn weave_grid(angle: F64, frame: Frame) -> Html {
     <g fill='url(#weave)'>{frame.rectangle("")}</g>
     {frame.rectangle("frame")}
     """
-}
-
-fn circle(class: Str, center: Vec2<F64>, radius: Int) -> Html {
-  "<circle class='{class}' cx='{pixels(center.x)}' cy='{pixels(center.y)}' r='{radius}'/>\n"
 }
 
 fn distance_text(distance: Nanometers) -> Text {
