@@ -1,6 +1,7 @@
 // The SVG file: what it records of a walk, and how it's laid out.
 import markup
 import vectors { vec2 }
+import ./angle_chart
 import ./board { Board, Leg, Reading, Step }
 import ./chart { Chart, Frame, Series, label }
 import ./close_up { CloseUp }
@@ -92,6 +93,16 @@ fn row_frame(row: Int) -> Frame {
 // The top row, which has pictures in place of plots.
 const picture_frame = Frame { left, top: 116.0, width: F64(route_columns), height: 215.0 }
 
+// A study of several angles has one more row, across both columns.
+const angle_row_height = 400
+
+const angle_frame = Frame {
+  left,
+  top: 1236.0,
+  width: close_left + F64(close_columns) - left,
+  height: 320.0,
+}
+
 // Returns the frame in the right-hand column of the same row.
 fn beside(frame: Frame) -> Frame {
   Frame { ..frame, left: close_left, width: F64(close_columns) }
@@ -120,9 +131,17 @@ pub fn Figure.svg(self, board: Board, studied: Study?) -> Text {
 
   body.add(@skew_chart(row_frame(@plots.size)))
   body.add(inputs(board, beside(row_frame(@plots.size))))
-  if studied is some(study) { body.add(study_facts(study)) }
+  var height = picture_height
+  if studied is some(study) {
+    body.add(study_facts(study))
+    if study.outcomes.size > 1 {
+      body.add(angle_chart.draw(study, angle_frame))
+      height += angle_row_height
+    }
+  }
+
   document: Html = """
-    <svg xmlns="http://www.w3.org/2000/svg" viewBox="0 0 {picture_width} {picture_height}">
+    <svg xmlns="http://www.w3.org/2000/svg" viewBox="0 0 {picture_width} {height}">
     <title>{title}</title>
     {style}<rect width="100%" height="100%" fill="white"/>
     {body}</svg>

@@ -1,7 +1,7 @@
 // Reads a saved picture as a person would: by its headings, its legend and its axes.
 import vectors { Vec2, vec2 }
 
-// One line of the file. `color` is the one that the style sheet gives its class, if any.
+// One line of the file. `color` is the one that a style sheet gives its class, if any.
 pub data Shape { source: Text, kind: Text, color: Text? }
 
 fn between(text: Str, before: Str, after: Str) -> Text? {
@@ -53,7 +53,7 @@ pub fn Picture.new(svg: Str) -> Picture {
   var panels = List<Panel>()
   for line in svg.lines() {
     classes = between(line, " class='", "'") else continue
-    color = classes.words().filter_map(name => between(style, "\n.{name} \{ color: ", " ")).first()
+    color = classes.words().filter_map(name => between(svg, "\n.{name} \{ color: ", " ")).first()
     (kind, _) = classes.cut(' ')
     shape = Shape { source: line, kind: if color is none { classes } else { kind }, color }
     if kind is "title" | "heading" {

@@ -103,10 +103,10 @@ fn expect_single_runs_agree(choices: Choices) {
 
   expect choices.run("{arguments} -o study.svg") == expected
 
-  // The picture is the named board's, with more after it.
+  // The picture is the named board's, with more after it. The first line has its height.
   _ = choices.run(worst.arguments)
   single = saved_lines("skew.svg")
-  expect saved_lines("study.svg")[..single.size - 1] == single[..single.size - 1]
+  expect saved_lines("study.svg")[1..single.size - 1] == single[1..single.size - 1]
 }
 
 fn saved_lines(name: Str) -> List<Text> {

@@ -3,7 +3,7 @@ import ./study { Outcome, Study }
 import ./totals { Totals }
 import ./units { Femtoseconds, Picoseconds, degrees_text, millimeters_text }
 
-fn picoseconds_text(time: Femtoseconds) -> Text { "{Picoseconds.units(time)} ps" }
+pub fn picoseconds_text(time: Femtoseconds) -> Text { "{Picoseconds.units(time)} ps" }
 
 pub fn skew_text(skew: Femtoseconds) -> Text {
   verdict = if skew > 0 {
