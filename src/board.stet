@@ -142,6 +142,11 @@ pub fn Board.walk(self, visit: fn(Step)) -> Totals {
   totals
 }
 
+// Walks both legs, for their totals alone.
+pub fn Board.totals(self) -> Totals {
+  @walk(_ => {})
+}
+
 fn Board.walk_segment(self, segment: Segment, edit totals: Totals, visit: fn(Step)) {
   spec along = places_in(segment, (old totals).length, @step)
   claim totals.length == old totals.length + segment.length

@@ -7,23 +7,52 @@ import ./figure { Figure }
 import ./options { Options }
 import ./study { Study }
 import ./summary
+import ./totals { Totals, same_steps_give_same_skew }
 
 const warning =
   "weave-skew: warning: --step is more than a tenth of --pitch, so this skew may be far off"
 
-// Says whether the plots are saved, and this is the summary of the board that was asked for.
+// Says whether the plots are saved, and this is the summary of the board that was asked for. In a
+// study, that's the chosen angle's worst board.
 spec fn is_summary_due(text: Str) -> Bool {
   io.save_or_print returned _ and any cli.read<Options>(_, _, _, _, _) returned asked {
-    any Board.walk(walked, _) returned summed {
-      identical(walked, asked.board()) and text == summary.text(summed)
+    any plot_walk(walked, _) returned summed {
+      if asked.plan() is some(plan) {
+        any Study.new(design, tried) returned found {
+          identical(design, asked.board())
+            and identical(tried, plan)
+            and identical(walked, found.chosen.worst_board.board(design))
+            and text == summary.study_text(found, summed)
+        }
+      } else {
+        identical(walked, asked.board()) and text == summary.text(summed)
+      }
     }
   }
+}
+
+spec fn is_budget_missed() -> Bool {
+  any Study.new(_, _) returned found { found.misses_budget() }
 }
 
 // Says whether the options ask for a step of more than a tenth of the pitch. It's written apart
 // from `has_coarse_step`, and reads the options and not the board, so that a slip in either shows.
 spec fn is_step_coarse() -> Bool {
   any cli.read<Options>(_, _, _, _, _) returned asked { asked.step.units > asked.pitch.units / 10 }
+}
+
+// A study walks its other boards in parallel, where claims can't follow, so main's name this walk.
+fn plot_walk(board: Board, edit plots: Figure) -> Totals {
+  claim any Board.walk(walked, _) returned summed {
+    identical(walked, board) and identical(summed, result)
+  }
+
+  // Plotting a board doesn't change its skew, so a study's is the same as a single run's.
+  claim if board.totals() returns unplotted { result.skew == unplotted.skew }
+
+  plotted = board.walk(step => plots.add(step))
+  proof if board.totals() returns unplotted { same_steps_give_same_skew(plotted, unplotted) }
+  plotted
 }
 
 fn main() -> u8 {
@@ -58,10 +87,16 @@ fn main() -> u8 {
   claim if io.save_or_print returned _ { cli.report never called and io.report never called }
 
   // Good options always get as far as saving. The command then succeeds just if the plots are
-  // saved, and if they are, it prints the summary once.
+  // saved and no budget is missed. If they're saved, it prints the summary once.
   claim cli.read<Options> called
   claim if cli.read<Options> returned _ {
-    io.save_or_print.calls.size == 1 and (result == 0) == (io.save_or_print returned _)
+    io.save_or_print.calls.size == 1
+      and result
+        == if io.save_or_print returned _ {
+          if is_budget_missed() { 3 } else { 0 }
+        } else {
+          1
+        }
   }
 
   claim if io.save_or_print returned _ {
@@ -73,7 +108,7 @@ fn main() -> u8 {
   studied = given.plan().map(plan => Study(design, plan))
   board = if studied is some(found) { found.chosen.worst_board.board(design) } else { design }
   var plots = Figure(board)
-  totals = board.walk(step => plots.add(step))
+  totals = plot_walk(board, edit plots)
 
   out: Path = if given.out is some(file) { file.path() } else { "skew.svg" }
 

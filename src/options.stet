@@ -2,7 +2,7 @@
 import cli
 import ./board { Board }
 import ./laminate { Dk, Laminate }
-import ./plan { BoardCount, Budget, Plan, Tolerance, has_seeds }
+import ./plan { BoardCount, Budget, Plan, Sample, Tolerance, has_seeds }
 import ./route { Point }
 import ./stripline { Stripline }
 import ./sweep { Sweep }
@@ -108,4 +108,20 @@ pub fn Options.plan(self) -> Plan? {
     tolerance: @tolerance else 0,
     budget: @budget,
   }
+}
+
+// A study's board is the one that a single run lays, given that board's angle and seed.
+pub proof fn study_lays_the_same_board(studied: Options, sample: Sample, single: Options) {
+  require single.seed == sample.seed
+  require single.angle is some(angle)
+    and identical(angle.degrees, F64.from_decimal(sample.angle.units, -6))
+  require single.points == studied.points, single.step == studied.step
+  require single.pitch == studied.pitch,
+    single.bundle_width == studied.bundle_width,
+    single.wander == studied.wander
+  require single.glass == studied.glass, single.resin == studied.resin
+  require single.width == studied.width,
+    single.spacing == studied.spacing,
+    single.planes == studied.planes
+  claim identical(sample.board(studied.board()), single.board())
 }

@@ -23,9 +23,24 @@ pub data Plan {
 // One board of a study, as the `--angle` and `--seed` of a single run would name it.
 pub data Sample { angle: Degrees, seed: u64 }
 
+spec fn is_rounded_toward_zero(quotient: Int, dividend: Int, divisor: Int) -> Bool {
+  left_over = dividend - quotient * divisor
+  if dividend >= 0 { 0 <= left_over < divisor } else { -divisor < left_over <= 0 }
+}
+
 // Returns the board with this index, counted from 0, at one of the study's angles.
 pub fn Plan.sample(self, angle: Angle, index: Int) -> Sample {
   require 0 <= index < @boards
+  claim result.seed == @first_seed + index
+
+  // No board lies outside the tolerance.
+  spec moved = result.angle.units - angle.units
+  claim moved.abs() <= @tolerance.units
+  claim if @boards == 1 {
+    moved == 0
+  } else {
+    is_rounded_toward_zero(moved, @tolerance.units * (2 * index - (@boards - 1)), @boards - 1)
+  }
 
   // The boards spread evenly across the tolerance. Division rounds toward zero.
   gaps = @boards - 1

@@ -16,9 +16,37 @@ pub data Outcome {
 
 fn Outcome.meets_budget(self) -> Bool { @over_budget == 0 }
 
+// Says whether this is the first of the largest sizes.
+spec fn is_worst(sizes: [Int], at: Int) -> Bool {
+  0 <= at < sizes.size and every other, size in sizes {
+    if other < at { size < sizes[at] } else { size <= sizes[at] }
+  }
+}
+
+// Says whether this is the middle size, or the larger of the middle two.
+spec fn is_median(sizes: [Int], median: Int) -> Bool {
+  2 * sizes.count(size => size < median) <= sizes.size < 2 * sizes.count(size => size <= median)
+}
+
+// Says whether an outcome is right for boards whose skews have these sizes.
+spec fn Outcome.sums_up(self, plan: Plan, sizes: [Int]) -> Bool {
+  at = @worst_board.seed - plan.first_seed
+  sizes.size == plan.boards
+    and is_worst(sizes, at)
+    and @worst == sizes[at]
+    and @worst_board == plan.sample(@angle, at)
+    and is_median(sizes, @median)
+    and if plan.budget is some(budget) {
+      @over_budget is some(count) and count == sizes.count(size => size > budget.units)
+    } else {
+      @over_budget is none
+    }
+}
+
 // Takes the size of each board's skew, in the order of their seeds.
 fn Outcome.new(plan: Plan, angle: Angle, sizes: [Femtoseconds]) -> Outcome {
   require sizes.size == plan.boards
+  claim result.angle == angle and result.sums_up(plan, sizes)
 
   worst = sizes.find_max_by(size => size) else panic("a study has a board")
   Outcome {
@@ -31,10 +59,23 @@ fn Outcome.new(plan: Plan, angle: Angle, sizes: [Femtoseconds]) -> Outcome {
 }
 
 fn skew_size(design: Board, sample: Sample) -> Femtoseconds {
-  sample.board(design).walk(_ => {}).skew.abs()
+  sample.board(design).totals().skew.abs()
+}
+
+// The size of each board's skew at this angle.
+spec fn sizes_at(design: Board, plan: Plan, angle: Angle) -> [Int] {
+  range_list(0, plan.boards).map(index => skew_size(design, plan.sample(angle, index)))
+}
+
+spec fn is_within_budget(design: Board, plan: Plan, angle: Angle) -> Bool {
+  plan.budget is some(budget)
+    and every size in sizes_at(design, plan, angle) { size <= budget.units }
 }
 
 fn try_angle(design: Board, plan: Plan, angle: Angle) -> Outcome {
+  claim result.angle == angle and result.sums_up(plan, sizes_at(design, plan, angle))
+  claim result.meets_budget() == is_within_budget(design, plan, angle)
+
   sizes = parallel.filled_by(plan.boards, index => skew_size(design, plan.sample(angle, index)))
   Outcome(plan, angle, sizes)
 }
@@ -42,7 +83,22 @@ fn try_angle(design: Board, plan: Plan, angle: Angle) -> Outcome {
 // Turning wastes panel, so the angle nearest 0 comes first, and then the positive one.
 fn turn(angle: Angle) -> (Int, Bool) { (angle.units.abs(), angle < 0) }
 
+// Says whether `chosen` is at least as good a choice as `other`.
+spec fn is_preferred(chosen: Outcome, other: Outcome) -> Bool {
+  turns_no_further = chosen.angle.units.abs() < other.angle.units.abs()
+    or chosen.angle.units == other.angle.units
+    or chosen.angle.units == other.angle.units.abs()
+  if chosen.over_budget == 0 {
+    other.over_budget != 0 or turns_no_further
+  } else {
+    other.over_budget != 0
+      and (chosen.worst < other.worst or (chosen.worst == other.worst and turns_no_further))
+  }
+}
+
 fn choose(outcomes: [Outcome]) -> Outcome {
+  claim outcomes.has(result) and every other in outcomes { is_preferred(result, other) }
+
   meeting = outcomes.filter(each => each.meets_budget())
   if meeting.min_by(each => turn(each.angle)) is some(nearest) { return nearest }
 
@@ -58,6 +114,24 @@ pub type Study {
 
 // The plan's angles and seeds take the place of the design's own.
 pub fn Study.new(design: Board, plan: Plan) -> Study {
+  // Every board at every angle counts once.
+  claim identical(result.plan, plan) and result.outcomes.size == plan.angles.size
+  claim every at, angle in plan.angles {
+    result.outcomes[at].angle == angle
+      and result.outcomes[at].sums_up(plan, sizes_at(design, plan, angle))
+  }
+
+  claim result.outcomes.has(result.chosen)
+  claim every other in result.outcomes { is_preferred(result.chosen, other) }
+
+  // The board that's named has the worst skew that's given.
+  claim skew_size(design, result.chosen.worst_board) == result.chosen.worst
+
+  // A budget is met just when some angle has no board over it, and then the chosen angle has none.
+  spec is_met = plan.budget is not none and not result.misses_budget()
+  claim is_met == any angle in plan.angles { is_within_budget(design, plan, angle) }
+  claim if is_met { is_within_budget(design, plan, result.chosen.angle) }
+
   outcomes = parallel.map(plan.angles, angle => try_angle(design, plan, angle))
   Study { plan, outcomes, chosen: choose(outcomes) }
 }

@@ -40,6 +40,11 @@ fn choice_line(chosen: Outcome) -> Text {
 
 // Returns none if there's no budget.
 pub fn verdict_text(study: Study) -> Text? {
+  claim (result is none) == (study.plan.budget is none)
+  claim if result is some(verdict) {
+    verdict.ends_with(if study.misses_budget() { ", missed" } else { ", met" })
+  }
+
   budget = picoseconds_text((try study.plan.budget).units)
   if study.misses_budget() { "{budget}, missed" } else { "{budget}, met" }
 }

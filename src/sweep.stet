@@ -26,6 +26,10 @@ pub type Sweep = Range
 
 // Returns FROM, FROM + BY and so on, up to and including TO.
 pub fn angles(sweep: Sweep) -> List<Angle> {
+  claim 1 <= result.size <= 1000
+  claim every index, angle in result { angle.units == sweep.from.units + index * sweep.by.units }
+  claim result[result.size - 1] <= sweep.to < result[result.size - 1] + sweep.by
+
   count = (sweep.to.units - sweep.from.units) / sweep.by.units + 1
   List.filled_by(count, index => Degrees.units(sweep.from.units + index * sweep.by.units))
 }

@@ -53,6 +53,17 @@ pub proof fn rounding_does_not_add_up(totals: Totals) {
   claim is_nearest(totals.n_delay, totals.steps.sum(step => step.length * step.n.slowness))
 }
 
+pub proof fn same_steps_give_same_skew(one: Totals, other: Totals) {
+  require one.steps.size == other.steps.size
+  require every at, step in one.steps {
+    step.length == other.steps[at].length
+      and step.p.slowness == other.steps[at].p.slowness
+      and step.n.slowness == other.steps[at].n.slowness
+  }
+
+  claim one.skew == other.skew
+}
+
 pub fn Totals.new() -> Totals { Totals {} }
 
 // Adds a step, and returns its delays.
