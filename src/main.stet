@@ -2,6 +2,7 @@
 // that's the worst of many boards.
 import cli
 import io
+import system { Stdout }
 import ./board { Board }
 import ./figure { Figure }
 import ./options { Options }
@@ -55,6 +56,9 @@ fn plot_walk(board: Board, edit plots: Figure) -> Totals {
   plotted
 }
 
+// Output that's still waiting for its reader isn't lost.
+fn is_output_lost() -> Bool { Stdout.flush() is :failed(reason) and reason is not :busy }
+
 fn main() -> u8 {
   // Nothing but the command line decides the board, the numbers or the picture.
   claim never uses Clock
@@ -79,7 +83,13 @@ fn main() -> u8 {
   }
 
   // Besides that, standard output only gets the help or the plots.
-  claim never uses Stdout except [cli.read, cli.report, io.save_or_print, Console.print]
+  claim never uses Stdout except [
+    cli.read,
+    cli.report,
+    io.save_or_print,
+    Console.print,
+    Stdout.flush,
+  ]
 
   // Nor is there another way to warn. Reports are for a run that gives no skew.
   claim never uses Stderr except [io.print_error]
@@ -93,7 +103,7 @@ fn main() -> u8 {
     io.save_or_print.calls.size == 1
       and result
         == if io.save_or_print returned _ {
-          if is_budget_missed() { 3 } else { 0 }
+          if is_budget_missed() and not (is_output_lost returned true) { 3 } else { 0 }
         } else {
           1
         }
@@ -126,5 +136,7 @@ fn main() -> u8 {
 
   if plots_take_stdout { io.print_error(printed) } else { Console.print(printed) }
   if board.has_coarse_step() { io.print_error(warning) }
-  if studied is some(found) and found.misses_budget() { 3 } else { 0 }
+
+  // Lost output only becomes exit code 101 if main returns 0, so a miss mustn't hide it.
+  if studied is some(found) and found.misses_budget() and not is_output_lost() { 3 } else { 0 }
 }

@@ -110,3 +110,32 @@ cmp out printed
 code=0
 "$PROGRAM" $stack_up $coarse > /dev/full 2> errors || code=$?
 [ $code -eq 101 ]
+
+# Takes the exit code to expect, and the arguments.
+expect_exit() {
+  wanted=$1 code=0
+  shift
+  "$PROGRAM" $stack_up "$@" || code=$?
+  [ $code -eq $wanted ]
+}
+
+# A study's text is its summary, however long it is. This one misses its budget.
+missed='--angles 0:0.999:0.001 --boards 1000 --budget 0 --step 1 0,0 1,0'
+expect_exit 3 $missed > out 2> errors
+[ "$(wc -l < out)" -eq 1006 ]
+cmp warning errors
+mv skew.svg plots.svg
+cat out warning > both
+cat plots.svg warning > warned_plots
+expect_exit 3 -o /dev/stdout $missed > printed 2> errors
+cmp plots.svg printed
+cmp both errors
+expect_exit 3 -o /dev/stderr $missed > printed 2> errors
+cmp out printed
+cmp warned_plots errors
+
+# A miss doesn't hide a summary that's lost, and a slow reader doesn't hide a miss.
+expect_exit 101 $missed > /dev/full 2> errors
+expect_exit 101 --budget 0 0,0 1,0 > /dev/full 2> errors
+{ expect_exit 3 $missed 2> errors && touch exited_with_3; } | { sleep 3; cmp out -; }
+[ -e exited_with_3 ]
