@@ -1,6 +1,6 @@
 #!/bin/sh
-# Runs the built program, $PROGRAM, in an empty folder: on a usual board, a long route and the
-# extremes of every option.
+# Runs the built program, $PROGRAM, in an empty folder: on a usual board, a long route, the
+# extremes of every option and the largest study.
 set -eu
 
 stack_up='--pitch 0.42 --bundle-width 0.25 --glass 6.1 --resin 3 --width 0.1 --spacing 0.12'
@@ -139,3 +139,31 @@ expect_exit 101 $missed > /dev/full 2> errors
 expect_exit 101 --budget 0 0,0 1,0 > /dev/full 2> errors
 { expect_exit 3 $missed 2> errors && touch exited_with_3; } | { sleep 3; cmp out -; }
 [ -e exited_with_3 ]
+
+# The largest study, of ten million boards, with the widest tolerance and the last seeds.
+run --boards 10000 --angles -360:360:0.720001 --tolerance 360 --seed 18446744073709541616 0,0 0.02,0
+[ "$(grep -c '^angle ' out)" -eq 1000 ]
+
+# A single run of the board that it names gives the same summary.
+tail -n 4 out > expected
+run $(sed -n 's/^chosen .* whose worst board is //p' out) 0,0 0.02,0
+cmp expected out
+
+# The study in README.md, which gives the same output every time.
+run --boards 50 --angles 0:6:2 --tolerance 1 --budget 5 0,0 50,0
+cat > expected <<END
+angle 0: worst 53.407 ps, median 8.103 ps, 29 of 50 over budget
+angle 2: worst 12.584 ps, median 2.269 ps, 7 of 50 over budget
+angle 4: worst 3.289 ps, median 0.853 ps, 0 of 50 over budget
+angle 6: worst 1.818 ps, median 0.527 ps, 0 of 50 over budget
+chosen   angle 4, whose worst board is --angle 3 --seed 1
+route    50 mm in 2,500 steps
+P delay  340.268 ps
+N delay  343.557 ps
+skew     -3.289 ps (N arrives later)
+budget   5.000 ps, met
+END
+diff expected out
+mv skew.svg first.svg
+run --boards 50 --angles 0:6:2 --tolerance 1 --budget 5 0,0 50,0
+cmp first.svg skew.svg
