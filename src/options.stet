@@ -42,7 +42,7 @@ pub data Options {
   boards: BoardCount?,    // studies this many boards, with seeds from --seed up (1 by default)
   angles: Sweep?,         // studies each of these angles, in place of --angle
   tolerance: Tolerance?,  // studies boards up to this far off each angle (0 by default)
-  budget: Budget?,        // studies how many boards have more skew, and exits with 3 if it's missed
+  budget: Budget?,        // studies which angles keep the skew within this (exits with 3 if none)
   out: cli.File?,         // where to save the plots (skew.svg by default)
 }
   where points.any(point => point != points[0]), "the route needs at least two different points",
