@@ -50,7 +50,10 @@ fn AngleChart.grid(self) -> Html {
   }
 
   for tick in @angles.ticks(12) {
-    svg.add(@frame.x_tick(@angles.fraction(tick.value), tick.label.without_trailing_zeros()))
+    // A long label at the frame's right edge would run off the page. No angle is that far out.
+    fraction = @angles.fraction(tick.value)
+    if fraction > 0.98 { continue }
+    svg.add(@frame.x_tick(fraction, tick.label.without_trailing_zeros()))
   }
 
   svg.add(@frame.caption("Angle, degrees"))

@@ -160,6 +160,12 @@ test "the chart holds skews of 0, the closest angles, the most angles and the la
   })
 }
 
+test "a long label at the end of the chart stays on the page" with scenarios {
+  with_tool(() => {
+    _ = expect_chart("--boards 3 --angles -10.48569:-10.485639:0.000001 0,0 0.2,0")
+  })
+}
+
 type Start = Int where -360_000_000 <= it <= 0
 type Digits = Int where 0 <= it <= 6
 type Gaps = Int where 1 <= it <= 360
