@@ -71,14 +71,16 @@ pub fn Picture.panel(self, heading: Str) -> Panel {
   @panels.first_where(panel => panel.heading.text() == heading) else panic("there's no {heading}")
 }
 
-// Expects every text to be clear of all the others.
+// Expects no text to cover another. One box may rest on another, as a plot's lowest label does on
+// its leftmost when a tick lies on the bottom of its frame.
 pub fn Picture.expect_texts_apart(self) {
   var boxes = List<(Vec2<F64>, Vec2<F64>)>()
   for shape in @texts() {
     (low, high) = shape.text_box()
-    expect boxes.all(
-      ((from, to)) => high.x < from.x or to.x < low.x or high.y < from.y or to.y < low.y
-    )
+    expect boxes.all(((from, to)) => {
+      shared = high.min(to) - low.max(from)
+      shared.x < 0.0 or shared.y < 1e-9
+    })
 
     boxes.push((low, high))
   }

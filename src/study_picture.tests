@@ -166,6 +166,12 @@ test "a long label at the end of the chart stays on the page" with scenarios {
   })
 }
 
+test "a tick on the bottom of a plot's frame covers nothing" with scenarios {
+  with_tool(() => {
+    _ = expect_chart("--boards 3 --angles -54.163686:-54.163685:0.000001 0,0 0.2,0")
+  })
+}
+
 type Start = Int where -360_000_000 <= it <= 0
 type Digits = Int where 0 <= it <= 6
 type Gaps = Int where 1 <= it <= 360
