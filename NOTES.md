@@ -1,7 +1,7 @@
 # Notes
 
 ## Open questions about the spec
-None.
+- What should a high `--laminate` do where it asks for more than all glass? The ticket's scaling can take a step's share past 1, and so its constant past the glass's, against rule 2 and SPEC.md. On README's board, that starts at about 4.3. For now the rule wins in just those steps: they're all glass, and the rest is left out. So the board averages nearer the resin than DK, and nothing says so in the run. The other ways are to refuse such a DK, to warn, or to move the spare glass between the bundles.
 
 ## Rules that must always hold
 1. Every part of my route is counted once. The steps cover each segment exactly, and only a segment's last step is shortened.
@@ -13,6 +13,7 @@ None.
 7. The warning changes no number, no exit code and nothing in the summary.
 8. I'm told `met` just when some angle has no board over budget, and then the chosen angle has none. Every board counts once.
 9. A study's board has exactly the skew of a single run with its angle and seed. The summary and plots are those of the board named.
+10. `--laminate` moves no bundle and no step. If the mean share of glass that it asks for is the cloth's own, every number is as it would be without it.
 
 ## Other rules
 - Bends add no skew. Both legs are as long as the centerline, as if the pair had been length-matched.
@@ -24,6 +25,9 @@ None.
 - Numbers have at most 6 decimal places, apart from the budget, which has 3, and a single run's angle, which has any number. Zeros at the end don't count. A segment's length is rounded to the nearest nanometer, and a delay per length to the nearest femtosecond per meter.
 - Lengths are at most 10 m, coordinates are within 10 m of the origin, and dielectric constants are from 1 to 1000. That keeps a step's delay within 64 bits.
 - The resin's constant may be higher than the glass's.
+- `--laminate` lies from the resin's constant to the glass's, both included, whichever is higher. If those are equal, it changes no number.
+- It multiplies each step's share of glass, in whole millionths, by the wanted mean, (DK − resin) / (glass − resin), over the cloth's own, which is 2/3 × bundle width / pitch whatever the wander. That's rounded once, to the nearest millionth with halves up, and is never more than all glass.
+- A study uses `--laminate` for every board, but it doesn't make a run a study. The picture lists it, after the glass and resin, only when it's given.
 - A bundle can't be wider than the pitch, or wander further than the pitch. Where bundles wander into each other, they fill their layer and no more, and the glass that doesn't fit is left out.
 - The square that a leg's constant is averaged over is lined up with the cloth, whichever way the trace runs, and the bundles are taken to be straight inside it.
 - If an option is given twice, the last one counts.
