@@ -54,7 +54,7 @@ pub data Step { start: Nanometers, length: Nanometers, p: Reading, n: Reading, s
 // so that a slip there can't change the claims too.
 spec fn Board.dk_in(self, place: Place, leg: Leg) -> Dk {
   middle = @track(place.segment).position(leg, F64(place.from + place.to) / 2.0)
-  @laminate.local_dk(@weave.glass_share(middle, @line.width))
+  @laminate.local_dk(@laminate.scaled_share(@weave.cloth, @weave.glass_share(middle, @line.width)))
 }
 
 // Says whether a step has this place's length, and each leg the delay per length that it meets
@@ -194,5 +194,6 @@ fn Board.dk_at(self, track: Track, leg: Leg, span: Span) -> Dk {
   claim min(@laminate.glass, @laminate.resin) <= result <= max(@laminate.glass, @laminate.resin)
 
   middle = track.position(leg, F64(2 * span.start + span.length) / 2.0)
-  @laminate.local_dk(@weave.glass_share(middle, @line.width))
+  share = @weave.glass_share(middle, @line.width)
+  @laminate.local_dk(@laminate.scaled_share(@weave.cloth, share))
 }

@@ -81,6 +81,26 @@ test "each step is read at its own middle, even a shortened one" (seed: u64) {
   expect totals.p_delay == 11_161 and totals.n_delay == 9315
 }
 
+fn Board.steps_with(self, overall: Dk?) -> List<Step> {
+  var steps = List<Step>()
+  _ = Board { ..self, laminate: Laminate { ..@laminate, overall } }.walk(step => steps.push(step))
+  steps
+}
+
+test "a board averages its datasheet's constant, while the glass fits" {
+  overall: Dk = each(3, 3.6, 4.2)
+  steps = Board { ..board_of(wandering, 1, run_of(100, 0)), angle: 30.0 }.steps_with(overall)
+  expect (steps.sum(step => F64(step.p.dk)) / F64(steps.size)).is_near(F64(overall), 0.01)
+}
+
+test "a datasheet's constant that's too high to fit moves no step, and stops at the glass's" {
+  board = Board { ..board_of(wandering, 1, run_of(10.01, 0)), angle: 30.0 }
+  steps = board.steps_with(each(4.5, 6))
+  expect steps.map(step => (step.start, step.length))
+    == board.steps_with(none).map(step => (step.start, step.length))
+  expect steps.map(step => step.p.dk).max() == 6 and steps.map(step => step.n.dk).max() == 6
+}
+
 test "an angle to the weave takes most of the skew away" {
   seed = u64(each(0..5))
   along = board_of(straight, seed, run_of(100, first_bundle(seed) - 0.125))

@@ -1,5 +1,5 @@
 // The dielectric constant of a mixture of glass and resin.
-import ./weave { Share, whole_share }
+import ./weave { Cloth, Share, whole_share }
 
 pub type Ratio = Decimal(6)
 
@@ -7,8 +7,32 @@ pub type Ratio = Decimal(6)
 // within 64 bits.
 pub type Dk = Ratio where 1 <= it <= 1000, "has to be from 1 to 1000"
 
-// Either one may be the higher.
-pub data Laminate { glass: Dk, resin: Dk }
+// Says whether some mixture of this glass and resin has this constant.
+pub fn is_mixture(dk: Dk, glass: Dk, resin: Dk) -> Bool {
+  min(glass, resin) <= dk <= max(glass, resin)
+}
+
+// The glass or the resin may be the higher. `overall` is a datasheet's constant for the whole
+// laminate. Without one, the cloth alone decides how much glass there is.
+pub data Laminate { glass: Dk, resin: Dk, overall: Dk? = none }
+  where is_mixture(overall else resin, glass, resin)
+
+// Scales the cloth's share of glass at one place, by the mean share that `overall` calls for over
+// the cloth's own mean.
+pub fn Laminate.scaled_share(self, cloth: Cloth, share: Share) -> Share {
+  overall = @overall else return share
+
+  // Any amount of glass gives the same constant.
+  if @glass == @resin { return share }
+
+  // A lens fills 2/3 of its box, so the cloth's own mean is 2/3 of its bundle width over its pitch.
+  dividend = i128(share) * (overall.units - @resin.units).abs() * 3 * cloth.pitch.units
+  divisor = i128((@glass.units - @resin.units).abs()) * 2 * cloth.bundle_width.units
+  scaled = (dividend + divisor / 2) / divisor
+
+  // No place can be more than all glass, so what doesn't fit is left out.
+  Int(min(scaled, whole_share))
+}
 
 // Returns the mean of the two constants, weighted by volume, to the nearest millionth.
 pub fn Laminate.local_dk(self, glass_share: Share) -> Dk {
