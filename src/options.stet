@@ -1,7 +1,7 @@
 // The command line, and the board that it describes.
 import cli
 import ./board { Board }
-import ./laminate { Dk, Laminate }
+import ./laminate { Dk, Laminate, is_mixture }
 import ./plan { BoardCount, Budget, Plan, Sample, Tolerance, has_seeds }
 import ./route { Point }
 import ./stripline { Stripline }
@@ -32,6 +32,7 @@ pub data Options {
   bundle_width: Length,   // the width of a glass bundle
   glass: Dk,              // the glass's dielectric constant
   resin: Dk,              // the resin's dielectric constant
+  laminate: Dk?,          // the datasheet's dielectric constant, which scales the amount of glass
   width: Length,          // the width of each trace
   spacing: Length,        // the gap between the two traces
   angle: GivenAngle?,     // turns the route counterclockwise on the weave (0 by default)
@@ -51,7 +52,8 @@ pub data Options {
     angle is none or angles is none, "--angle and --angles can't both be given",
     not is_study(boards, angles, tolerance, budget) or study_angle(angle) is not none,
     "in a study, --angle has to be from -360 to 360, with at most 6 decimal places",
-    has_seeds(seed, boards else 1), "--seed and --boards run past the largest seed"
+    has_seeds(seed, boards else 1), "--seed and --boards run past the largest seed",
+    is_mixture(laminate else resin, glass, resin), "--laminate has to be from --resin to --glass"
 
 fn is_study(boards: BoardCount?, angles: Sweep?, tolerance: Tolerance?, budget: Budget?) -> Bool {
   boards is not none or angles is not none or tolerance is not none or budget is not none
@@ -67,6 +69,7 @@ pub Options is cli.Cli {
   bundle_width as "--bundle-width MM",
   glass as "--glass DK",
   resin as "--resin DK",
+  laminate as "--laminate DK",
   width as "--width MM",
   spacing as "--spacing MM",
   angle as "--angle DEGREES",
@@ -83,7 +86,7 @@ pub fn Options.board(self) -> Board {
   wander = @wander else Millimeters.units(@pitch.units / 10)
   Board {
     weave: Weave(Cloth { pitch: @pitch, bundle_width: @bundle_width, wander }, @seed),
-    laminate: Laminate { glass: @glass, resin: @resin },
+    laminate: Laminate { glass: @glass, resin: @resin, overall: @laminate },
     line: Stripline { width: @width, spacing: @spacing, planes: @planes },
     route: route.segments(@points),
     angle: @angle?.degrees else 0.0,
@@ -119,7 +122,9 @@ pub proof fn study_lays_the_same_board(studied: Options, sample: Sample, single:
   require single.pitch == studied.pitch,
     single.bundle_width == studied.bundle_width,
     single.wander == studied.wander
-  require single.glass == studied.glass, single.resin == studied.resin
+  require single.glass == studied.glass,
+    single.resin == studied.resin,
+    single.laminate == studied.laminate
   require single.width == studied.width,
     single.spacing == studied.spacing,
     single.planes == studied.planes
