@@ -182,11 +182,15 @@ fn length_text(length: Millimeters) -> Text { "{millimeters_text(length.units)} 
 // Lists the options, so that a saved picture says which board it shows.
 fn inputs(board: Board, frame: Frame) -> Html {
   cloth = board.weave.cloth
-  rows: List<(Str, Text)> = [
+  var rows: List<(Str, Text)> = [
     ("Weave pitch", length_text(cloth.pitch)),
     ("Bundle width", length_text(cloth.bundle_width)),
     ("Wander", length_text(cloth.wander)),
     ("Glass, resin", "{F64(board.laminate.glass)}, {F64(board.laminate.resin)}"),
+  ]
+
+  if board.laminate.overall is some(overall) { rows.push(("Laminate", "{F64(overall)}")) }
+  rows += [
     ("Trace width", length_text(board.line.width)),
     ("Trace spacing", length_text(board.line.spacing)),
     ("Between planes", length_text(board.line.planes)),

@@ -1,6 +1,7 @@
 // These tests run the real main with --laminate.
 import server/scenarios { CommandResult, read_file, run_command }
 import ./main
+import ./picture { Panel, Picture }
 
 const stack_up = "--pitch 0.42 --bundle-width 0.25 --glass 6.1 --resin 3 --width 0.1 --spacing 0.12"
 
@@ -143,5 +144,58 @@ test "what --glass refuses, it refuses by its own name" with scenarios {
 test "the help describes it" with scenarios {
   with_tool(() => {
     expect run_command("--help").stdout.contains("--laminate DK        the datasheet's dielectric")
+  })
+}
+
+fn svg_of(arguments: Str) -> Text {
+  expect run(arguments).exit_code == 0
+  read_file("skew.svg") else panic("there are no plots")
+}
+
+fn inputs_of(picture: Picture) -> List<Text> {
+  panel = picture.panel("Inputs")
+  names = panel.all("note")
+  List.filled_by(names.size, at => {
+    value = panel.all("value")[at]
+    expect value.number("y") == names[at].number("y") and value.text_box().1.y < picture.size.y
+    "{names[at].text()}: {value.text()}"
+  })
+}
+
+test "the picture lists it after the glass and resin, and no text covers another" with scenarios {
+  with_tool(() => {
+    // A chart of angles lies just under the list, and its legend is longest with this budget.
+    others = each("", "--step 1", "--angles -359.999999:-359.999998:0.000001 --budget 9e15")
+    value = each("3", "3.6", "999.999999")
+    arguments = "--glass 1000 {others} 0,0 1,0"
+    picture = Picture(svg_of("{arguments} --laminate {value}"))
+    picture.expect_texts_apart()
+
+    // A study's choice of angle can change with the laminate.
+    var rows = inputs_of(Picture(svg_of(arguments))).filter(row => not row.starts_with("Angle"))
+    rows.insert(4, "Laminate: {value}")
+    expect inputs_of(picture).filter(row => not row.starts_with("Angle")) == rows
+  })
+}
+
+test "the close-up draws the same bundles" with scenarios {
+  with_tool(() => {
+    heading = "Close-up of the pair on the glass"
+    panel = Picture(svg_of("--angle 7 0,0 5,0")).panel(heading)
+    expect not panel.all("bundle").is_empty()
+    expect Picture(svg_of("--angle 7 --laminate {each("3", "3.6", "6.1")} 0,0 5,0")).panel(heading)
+      == panel
+  })
+}
+
+fn panels_but_inputs(arguments: Str) -> List<Panel> {
+  Picture(svg_of(arguments)).panels.filter(panel => panel.heading.text() != "Inputs")
+}
+
+test "with the cloth's own mean, the picture differs only in its inputs" (seed: u64, degrees: i8)
+    with scenarios {
+  with_tool(() => {
+    design = "--pitch 0.5 --bundle-width 0.3 --glass 6 --seed {seed} --angle {degrees} 0,0 2,1"
+    expect panels_but_inputs("{design} --laminate 4.2") == panels_but_inputs(design)
   })
 }
