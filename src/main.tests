@@ -1,6 +1,6 @@
 // These tests run the real main on a simulated machine.
 import server/scenarios { CommandResult, read_file, run_command }
-import ./model { Choices, Design }
+import ./model { Choices, Design, Hundredths }
 
 const stack_up = "--pitch 0.5 --bundle-width 0.3 --glass 6 --resin 3 --width 0.1 --spacing 0.15"
 
@@ -71,6 +71,17 @@ test "so does its route on cloth whose bundles pile up" with scenarios {
 
 test "any design gives the plain model's numbers" (choices: Choices) with scenarios {
   with_tool(() => expect_model_summary(choices.design()))
+}
+
+test "so does any design with a laminate's constant" (choices: Choices, part: Hundredths)
+    with scenarios {
+  with_tool(() => expect_model_summary(choices.design().with_laminate(part)))
+}
+
+test "so does README's example, with less glass, more, and more than fits" with scenarios {
+  with_tool(() => {
+    expect_model_summary(Design { ..model.readme_design(), laminate: each(3.6, 4.25, 4.6, 6.1) })
+  })
 }
 
 test "the same options give the same answer, and each option changes it" with scenarios {

@@ -14,6 +14,7 @@ pub data Design {
   wander: Int,
   glass: F64,
   resin: F64,
+  laminate: F64? = none,
   width: Int,
   spacing: Int,
   planes: Int,
@@ -85,17 +86,26 @@ pub fn Choices.design(self) -> Design {
   }
 }
 
+pub type Hundredths = Int where 0 <= it <= 100
+
+// Gives the design a laminate's constant that's this far from its resin's to its glass's.
+pub fn Design.with_laminate(self, part: Hundredths) -> Design {
+  Design { ..self, laminate: (@resin * F64(100 - part) + @glass * F64(part)) / 100.0 }
+}
+
 fn mm(microns: Int) -> F64 { F64(microns) / 1000.0 }
 fn exact_mm(microns: Int) -> Millimeters { Millimeters.units(microns * 1000) }
 fn whole(number: F64) -> Int { number.round().to_int() else panic("{number} isn't finite") }
 
 pub fn Design.command_line(self) -> Text {
-  words: List<Text> = [
+  var words: List<Text> = [
     "--pitch {mm(@pitch)} --bundle-width {mm(@bundle_width)} --wander {mm(@wander)}",
     "--glass {@glass} --resin {@resin}",
     "--width {mm(@width)} --spacing {mm(@spacing)} --planes {mm(@planes)}",
     "--angle {@angle} --seed {@seed} --step {mm(@step)}",
   ]
+
+  if @laminate is some(dk) { words.push("--laminate {dk}") }
   (words + @points.map(((x, y)) => "{mm(x)},{mm(y)}")).join(" ")
 }
 
@@ -169,6 +179,15 @@ fn Design.thickness(self, weave: Weave, thread: Thread, along: F64, across: F64)
   area / mm(@width)
 }
 
+// Returns the mean share of glass that the laminate's constant calls for, over the cloth's own.
+fn Design.glass_scale(self) -> F64? {
+  dk = try @laminate
+  if @glass == @resin { return none }
+
+  wanted = (dk - @resin) / (@glass - @resin)
+  wanted / (2.0 / 3.0 * F64(@bundle_width) / F64(@pitch))
+}
+
 // `delay` is in picoseconds per millimeter.
 pub data Values { dk: F64, ohms: F64, delay: F64 }
 
@@ -192,7 +211,12 @@ fn Design.values_at(self, x: F64, y: F64) -> Values {
   cloth_y = x * turn.sin() + y * turn.cos()
   warp = @thickness(weave, :warp, cloth_x, cloth_y)
   fill = @thickness(weave, :fill, cloth_y, cloth_x)
-  dk = @resin + (@glass - @resin) * (warp + fill) / 2.0
+  var share = (warp + fill) / 2.0
+  if @glass_scale() is some(scale) {
+    share = min(((share * 1e6).round() * scale).round() / 1e6, 1.0)
+  }
+
+  dk = @resin + (@glass - @resin) * share
   Values { dk, ohms: line.vacuum_ohms() / dk.sqrt(), delay: dk.sqrt() / light_mm_per_ps }
 }
 
@@ -239,9 +263,10 @@ pub fn Design.pieces(self) -> List<Piece> {
 
 // Returns how many picoseconds the command's rounding can move a leg's delay over `length`
 // nanometers. It rounds the total to a femtosecond, and each step's share of glass and constant to
-// a millionth.
+// a millionth. A share that's scaled is rounded twice, and the first rounding is scaled with it.
 pub fn Design.delay_rounding(self, length: Int) -> F64 {
-  0.0005 + 1e-12 * F64(length) * ((@glass - @resin).abs() + 2.0)
+  roundings = if @glass_scale() is some(scale) { scale + 1.0 } else { 1.0 }
+  0.0005 + 1e-12 * F64(length) * ((@glass - @resin).abs() * roundings + 2.0)
 }
 
 // Returns how many microns the close-up is across: eight pitches, or three times the pair's width.

@@ -2,7 +2,7 @@
 import vectors { Vec2, vec2 }
 import server/scenarios { read_file, run_command }
 import ./main
-import ./model { Choices, Design, Piece, Tenths, Values }
+import ./model { Choices, Design, Hundredths, Piece, Tenths, Values }
 import ./picture { Column, Curve, Panel, Picture }
 
 fn with_tool(scene: fn()) { scenarios.run(main.main, autostart: false, scene) }
@@ -135,6 +135,11 @@ test "each plot of README's example shows what its heading, legend and axes say"
 
 test "so does each plot of any design" (choices: Choices) with scenarios {
   with_tool(() => expect_model_plots(choices.design()))
+}
+
+test "so does each plot with a laminate's constant" (choices: Choices, part: Hundredths)
+    with scenarios {
+  with_tool(() => expect_model_plots(choices.design().with_laminate(part)))
 }
 
 test "the close-up's traces have their legs' colors, sizes and sides" (choices: Choices)

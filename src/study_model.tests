@@ -4,7 +4,14 @@ import ./main
 
 // The route is short, and the constants can be close, so that skews often tie.
 const design = "--pitch 0.42 --bundle-width 0.25 --resin 3 --width 0.1 --spacing 0.12 0,0 0.8,0"
-const glasses: List<Text> = ["3", "3.01", "6.1"]
+
+const materials: List<Text> = [
+  "--glass 3",
+  "--glass 3.01",
+  "--glass 6.1",
+  "--glass 6.1 --laminate 3.6",
+  "--glass 6.1 --laminate 5",
+]
 
 type Count = Int where 1 <= it <= 4
 type Millionths = Int where 0 <= it <= 360_000_000
@@ -15,7 +22,7 @@ type Nudge = Int where -1 <= it <= 1
 // The first angle is `start` gaps from 0, so that opposite angles come up. A budget is some board's
 // skew, or a femtosecond from it.
 data Choices {
-  glass: u8,
+  material: u8,
   seed: u32,
   boards: Count,
   angles: Count,
@@ -29,7 +36,7 @@ fn degrees(millionths: Int) -> Text { (F64(millionths) / 1e6).to_fixed(6).withou
 fn picoseconds(femtoseconds: Int) -> Text { (F64(femtoseconds) / 1e3).to_fixed(3) }
 
 fn Choices.run(self, arguments: Str) -> CommandResult {
-  run_command("{design} --glass {glasses[Int(@glass) % glasses.size]} {arguments}")
+  run_command("{design} {materials[Int(@material) % materials.size]} {arguments}")
 }
 
 data SingleRun { arguments: Text, summary: Text, size: Int }
