@@ -197,3 +197,13 @@ fn Board.dk_at(self, track: Track, leg: Leg, span: Span) -> Dk {
   share = @weave.glass_share(middle, @line.width)
   @laminate.local_dk(@laminate.scaled_share(@weave.cloth, share))
 }
+
+// With the cloth's own mean, a leg meets the constant that it would with no overall one.
+pub proof fn own_mean_changes_nothing(board: Board, track: Track, leg: Leg, span: Span) {
+  require board.laminate.has_own_mean(board.weave.cloth)
+
+  plain = Board { ..board, laminate: Laminate { ..board.laminate, overall: none } }
+  claim if board.dk_at(track, leg, span) returns scaled {
+    if plain.dk_at(track, leg, span) returns unscaled { scaled == unscaled }
+  }
+}

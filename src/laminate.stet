@@ -17,9 +17,49 @@ pub fn is_mixture(dk: Dk, glass: Dk, resin: Dk) -> Bool {
 pub data Laminate { glass: Dk, resin: Dk, overall: Dk? = none }
   where is_mixture(overall else resin, glass, resin)
 
+// A mean share of glass, as a numerator and a denominator.
+spec fn own_mean(cloth: Cloth) -> (Int, Int) {
+  (2 * cloth.bundle_width.units, 3 * cloth.pitch.units)
+}
+
+spec fn Laminate.wanted_mean(self, overall: Dk) -> (Int, Int) {
+  if @glass > @resin {
+    (overall.units - @resin.units, @glass.units - @resin.units)
+  } else {
+    (@resin.units - overall.units, @resin.units - @glass.units)
+  }
+}
+
+// Says whether `scaled` is `share` times `wanted` over `own`, to the nearest whole number with
+// halves up, or all glass if that's more.
+spec fn is_scaled(share: Share, scaled: Share, wanted: (Int, Int), own: (Int, Int)) -> Bool {
+  doubled = 2 * share * wanted.0 * own.1
+  divisor = wanted.1 * own.0
+  (2 * scaled - 1) * divisor <= doubled
+    and (doubled < (2 * scaled + 1) * divisor or scaled == whole_share)
+}
+
+// Says whether the overall constant is just what this cloth averages anyway.
+pub spec fn Laminate.has_own_mean(self, cloth: Cloth) -> Bool {
+  @overall is some(overall)
+    and (overall.units - @resin.units) * 3 * cloth.pitch.units
+      == (@glass.units - @resin.units) * 2 * cloth.bundle_width.units
+}
+
 // Scales the cloth's share of glass at one place, by the mean share that `overall` calls for over
 // the cloth's own mean.
 pub fn Laminate.scaled_share(self, cloth: Cloth, share: Share) -> Share {
+  claim if @overall is some(given) and @glass != @resin {
+    is_scaled(share, result, @wanted_mean(given), own_mean(cloth))
+  } else {
+    result == share
+  }
+
+  // Asking for the cloth's own mean changes nothing, and no glass appears where the cloth has none.
+  claim if @has_own_mean(cloth) { result == share }
+  claim if share == 0 { result == 0 }
+  claim never panics
+
   overall = @overall else return share
 
   // Any amount of glass gives the same constant.

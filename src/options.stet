@@ -130,3 +130,12 @@ pub proof fn study_lays_the_same_board(studied: Options, sample: Sample, single:
     single.planes == studied.planes
   claim identical(sample.board(studied.board()), single.board())
 }
+
+// The laminate's constant reaches the board, and moves no bundle and no step. Nor does it make a
+// run a study, or change a study's plan.
+pub proof fn laminate_changes_nothing_else(given: Options) {
+  plain = Options { ..given, laminate: none }
+  materials = Laminate { glass: given.glass, resin: given.resin, overall: given.laminate }
+  claim identical(given.board(), Board { ..plain.board(), laminate: materials })
+  claim identical(given.plan(), plain.plan())
+}
