@@ -51,6 +51,14 @@ run --pitch 10000 --bundle-width 10000 --width 10000 --spacing 10000 --planes $l
 run --width $least --spacing 10000 --planes 10000 0,0 10,0
 run --angle -1e300 --seed 18446744073709551615 0,0 10,0 0,0
 
+# A laminate's constant: README.md's example, the longest segment, and the most and least scaling.
+run --laminate 3.6 --angle 1 0,0 60,0 75,15 110,15
+grep -qx 'skew     -3.015 ps (N arrives later)' out
+run --laminate 6.1 -10000,-10000 10000,10000
+run --glass 1000 --resin 1 --laminate 1000 --pitch 10000 --bundle-width 10000 0,0 10,0
+run --glass 1 --resin 1000 --laminate 1 --bundle-width $least --width 0.42 0,0 10,0
+run --glass 1000 --resin 1 --laminate 1.000001 --bundle-width 0.42 0,0 10,0
+
 # The plots can be thrown away.
 "$PROGRAM" $stack_up -o /dev/null 0,0 1,0 | grep -q '^skew '
 
