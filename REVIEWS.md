@@ -32,3 +32,36 @@ is README's.
 3. **A coarse step can meet a budget, and exit with 0.** `$board --wander 0 --step 0.42 --budget 55
    0,0 50,0` gives -53.554 ps and `met`, and the default step gives -58.452 ps and `missed`. The
    warning is printed, but a script that reads only the exit code or the summary won't see it.
+
+## 2027-01-07, of 7d12919: no bug found
+
+This looked where the review above didn't. Tried, on the built program:
+- 200 random boards with wander, up to a whole pitch, half with `--laminate`. The share of glass
+  worked out from the bundles that the close-up draws matches the plotted one to 0.014.
+- 40 impedances against a field solver written for this review. They agree to 0.001%.
+- 300 routes with wander, reversed, split in two, and turned against `--angle`. The skews agree to
+  0.001 ps. The longest step with no warning is within 0.04 ps of a 0.002 mm step.
+- The ticket's two rules. 400 runs and studies without `--laminate` gave the same bytes as a build
+  of b8a291e, and 100 with the cloth's own mean gave the same summary as without it. README's
+  averages are right too, and so are all 24 given cases.
+- A study on 1, 2 and 4 cores, runs stopped by signals over an old picture, closed streams, slow
+  pipes and an appended log. Five pictures, with an arc and a serpentine among them, read by eye.
+
+### For the owner to decide
+
+Each of these is what README.md or NOTES.md says. The three above are still open.
+
+1. **Adding `--tolerance` can turn `missed` into `met`, and choose the worst angle.** This is the
+   second point above, but with a fair number of boards. An even number puts no board at the angle
+   itself, and a long route's bad angles are narrow enough to fall between two boards.
+   `$board --boards 10 --angles 0:6:2 --tolerance 2 --budget 50 0,0 300,0` chooses angle 0, with
+   29.612 ps and `met`. At exactly 0°, 9 of those 10 seeds are over budget, and the worst has
+   344.011 ps. With `--boards 11`, it chooses angle 4. Should a study always try the angle itself,
+   and any in the tolerance that line a segment up with the weave?
+2. **A bend's own skew is left out, and can be more than the budget.** `$board --boards 50 --angle 15
+   --tolerance 1 --budget 2 0,0 30,0 30,30` gives 1.166 ps and `met`. Unless the pair is
+   length-matched, that square corner makes one leg 0.44 mm longer, which is about 3 ps. README says
+   that bends add no skew, but only NOTES.md says that this assumes matched lengths. Should README?
+3. **A mistyped `-o` loses a whole study.** `$board --boards 2000 --angles 0:9:1 -o nope/x.svg 0,0
+   300,0` works for 31 s on 4 cores, and then exits with 1 and prints no result. A study of an hour
+   would go the same way. Should the folder be checked first?
