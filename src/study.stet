@@ -138,3 +138,19 @@ pub fn Study.new(design: Board, plan: Plan) -> Study {
 
 // A study with no budget can't miss it.
 pub fn Study.misses_budget(self) -> Bool { @plan.budget is not none and not @chosen.meets_budget() }
+
+// Adding a tolerance never makes an angle look better, so it never turns `missed` into `met`.
+pub proof fn tolerance_hides_nothing(design: Board, plan: Plan) {
+  claim if Study(design, plan) returns loose {
+    if Study(design, Plan { ..plan, tolerance: 0 }) returns exact {
+      (every at in 0..plan.angles.size { is_no_better(loose.outcomes[at], exact.outcomes[at]) })
+        and if exact.misses_budget() { loose.misses_budget() }
+    }
+  }
+}
+
+spec fn is_no_better(outcome: Outcome, other: Outcome) -> Bool {
+  outcome.worst >= other.worst
+    and outcome.median >= other.median
+    and (outcome.over_budget else 0) >= (other.over_budget else 0)
+}

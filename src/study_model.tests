@@ -1,16 +1,22 @@
 // Compares a study with what a person would work out from a single run of each of its boards.
 import server/scenarios { CommandResult, read_file, run_command }
+import ./board { Board }
+import ./laminate { Laminate }
 import ./main
+import ./route { Point, Segment }
+import ./stripline { Stripline }
+import ./units { Millimeters }
+import ./weave { Cloth, Weave }
 
 // The route is short, and the constants can be close, so that skews often tie.
-const design = "--pitch 0.42 --bundle-width 0.25 --resin 3 --width 0.1 --spacing 0.12 0,0 0.8,0"
+const design = "--pitch 0.42 --bundle-width 0.25 --resin 3 --width 0.1 --spacing 0.12"
 
-const materials: List<Text> = [
-  "--glass 3",
-  "--glass 3.01",
-  "--glass 6.1",
-  "--glass 6.1 --laminate 3.6",
-  "--glass 6.1 --laminate 5",
+const materials: List<Laminate> = [
+  Laminate { glass: 3, resin: 3 },
+  Laminate { glass: 3.01, resin: 3 },
+  Laminate { glass: 6.1, resin: 3 },
+  Laminate { glass: 6.1, resin: 3, overall: 3.6 },
+  Laminate { glass: 6.1, resin: 3, overall: 5 },
 ]
 
 type Count = Int where 1 <= it <= 4
@@ -18,6 +24,8 @@ type Millionths = Int where 0 <= it <= 360_000_000
 type Start = Int where -3 <= it <= 1
 type Gap = Int where 1 <= it <= 90_000_000
 type Nudge = Int where -1 <= it <= 1
+type Tenths = Int where -4 <= it <= 4
+type Corners = List<(Tenths, Tenths)> where it.size <= 2
 
 // The first angle is `start` gaps from 0, so that opposite angles come up. A budget is some board's
 // skew, or a femtosecond from it.
@@ -30,25 +38,92 @@ data Choices {
   gap: Gap,
   tolerance: Millionths,
   budget: (u8, Nudge)?,
+  corners: Corners,
 }
 
 fn degrees(millionths: Int) -> Text { (F64(millionths) / 1e6).to_fixed(6).without_trailing_zeros() }
 fn picoseconds(femtoseconds: Int) -> Text { (F64(femtoseconds) / 1e3).to_fixed(3) }
 
+fn Choices.laminate(self) -> Laminate { materials[Int(@material) % materials.size] }
+
+fn Choices.points(self) -> List<Point> {
+  corners = @corners.map(((x, y)) => Point {
+    x: Millimeters.units(x * 100_000),
+    y: Millimeters.units(y * 100_000),
+  })
+
+  corners + [Point { x: 0, y: 0 }, Point { x: 0.8, y: 0 }]
+}
+
 fn Choices.run(self, arguments: Str) -> CommandResult {
-  run_command("{design} {materials[Int(@material) % materials.size]} {arguments}")
+  var words: List<Text> = [design, "--glass {@laminate().glass}", arguments]
+  if @laminate().overall is some(dk) { words.push("--laminate {dk}") }
+  run_command((words + @points().map(point => "{point}")).join(" "))
+}
+
+// Drawing every try would be slow, so this only walks the board.
+fn Choices.size_at(self, angle: Int, index: Int) -> Int {
+  board = Board {
+    weave: Weave(Cloth { pitch: 0.42, bundle_width: 0.25, wander: 0.042 }, u64(@seed) + u64(index)),
+    laminate: @laminate(),
+    line: Stripline { width: 0.1, spacing: 0.12, planes: 0.3 },
+    route: route.segments(@points()),
+    angle: F64(angle) / 1e6,
+    step: 0.02,
+  }
+
+  board.totals().skew.abs()
+}
+
+fn heading(segment: Segment) -> (Int, Int) {
+  (segment.to.x.units - segment.from.x.units, segment.to.y.units - segment.from.y.units)
+}
+
+// Returns the angle of each segment that runs in a main direction, in millionths of a degree.
+pub fn main_headings(segments: [Segment]) -> List<Int> {
+  segments.filter_map(segment => {
+    (x, y) = heading(segment)
+    sharing = segments.filter(other => {
+      (other_x, other_y) = heading(other)
+      i128(x) * other_y == i128(y) * other_x or i128(x) * other_x == -i128(y) * other_y
+    })
+
+    if 10 * route.total_length(sharing) < route.total_length(segments) { return none }
+    (F64(y).atan2(F64(x)).to_degrees() * 1e6).round().to_int()
+  })
+}
+
+// Returns the angles at which a board is tried, lowest first.
+fn Choices.tries(self, angle: Int, index: Int) -> List<Int> {
+  last = @boards - 1
+  var tries: List<Int> = [angle]
+  if last == 0 {
+    tries += [angle - @tolerance, angle + @tolerance]
+  } else {
+    reach = @tolerance * (2 * index - last).abs() / last
+    tries.push(if 2 * index < last { angle - reach } else { angle + reach })
+  }
+
+  for own in main_headings(route.segments(@points())) {
+    for quarters in -10..=10 {
+      lined_up = quarters * 90_000_000 - own
+      if (lined_up - angle).abs() <= @tolerance { tries.push(lined_up) }
+    }
+  }
+
+  Set.of(tries).keys().sorted()
 }
 
 data SingleRun { arguments: Text, summary: Text, size: Int }
 
+// Runs a board's worst try.
 fn Choices.single_run(self, angle: Int, index: Int) -> SingleRun {
-  last = @boards - 1
-  reach = if last == 0 { 0 } else { @tolerance * (2 * index - last).abs() / last }
-  turned = if 2 * index < last { angle - reach } else { angle + reach }
+  tries = @tries(angle, index).map(tried => (tried, @size_at(tried, index)))
+  (turned, size) = tries.sorted_by(each => -each.1)[0]
   arguments = "--angle {degrees(turned)} --seed {Int(@seed) + index}"
   summary = @run(arguments).stdout
-  skew = summary.lines()[3].words().list()[1].replace(".", "").to_int() else panic("no skew")
-  SingleRun { arguments, summary, size: skew.abs() }
+  expect summary.lines()[3].words().list()[1].trim_prefix("-") == picoseconds(size)
+  SingleRun { arguments, summary, size }
 }
 
 // The runs are sorted from the worst to the best, and by seed in a tie.
