@@ -12,8 +12,9 @@
 6. I'm never given a skew from a coarse step without the warning, on the terminal or in the picture, and I'm never warned otherwise. A step is coarse when it's more than a tenth of the pitch, compared exactly.
 7. The warning changes no number, no exit code and nothing in the summary.
 8. I'm told `met` just when some angle has no board over budget, and then the chosen angle has none. Every board counts once.
-9. A study's board has exactly the skew of a single run with its angle and seed. The summary and plots are those of the board named.
+9. A study's try has exactly the skew of a single run with its angle and seed. The summary and plots are those of the try named.
 10. `--laminate` moves no bundle and no step. If the mean share of glass that it asks for is the cloth's own, every number is as it would be without it.
+11. Adding a tolerance never lowers an angle's worst, median or number over budget, so it never turns `missed` into `met`. Without a tolerance, a board's one try is the angle itself.
 
 ## Other rules
 - Bends add no skew. Both legs are as long as the centerline, as if the pair had been length-matched.
@@ -34,7 +35,7 @@
 - A route needs two different points. A point that repeats the one before it is ignored.
 - The route turns about its 0,0, so moving a route moves it on the cloth.
 - A step takes its values from its midpoint. What's left of a femtosecond is carried into that leg's next step.
-- There's no limit on the number of steps, or on a run's time. Memory doesn't grow with the steps. Time grows with them, with the number of bundles under a trace, and with a study's boards and angles.
+- There's no limit on the number of steps, or on a run's time. Memory doesn't grow with the steps. Time grows with them, with the number of bundles under a trace, and with a study's distinct tries at each of its angles.
 - The close-up shows the middle of the longest segment, and draws cloth that's too fine to see as a tint. The grid on the route's map shows the weave's direction, and not its pitch.
 - The map gives a corner's distance only where that wouldn't cover the close-up's label or an earlier corner's.
 - A wrong command line exits with 2. If the plots can't be saved, it exits with 1 and prints no skew. If the summary can't be written to standard output, it exits with 101, or with 141 if a pipe was closed. On standard error, that goes unreported.
@@ -42,9 +43,10 @@
 - The summary goes to standard error whenever the plots' file is standard output, by any name.
 - All of a study's text is its summary, for the rules on streams, failed saves and the warning. It's printed at once, after the plots are saved. A run that misses its budget exits with 3 only where it would otherwise exit with 0.
 - A study's option makes the run a study even at its default value, as `--boards 1` does.
-- The limit of 360 is on the numbers that are given, BY among them. The tolerance can take a board's own angle past it. Angles aren't wrapped, so 359 is further from 0 than 2 is.
-- A board's offset is the tolerance × (2k − (N − 1)) / (N − 1), for board k of N, rounded toward zero to a millionth of a degree.
-- An angle's worst board has the lowest seed in a tie. Its median is the middle size of skew, or the larger of the middle two.
+- The limit of 360 is on the numbers that are given, BY among them. The tolerance can take a try's angle past it. Angles aren't wrapped, so 359 is further from 0 than 2 is.
+- A board's offset in the spread is the tolerance × (2k − (N − 1)) / (N − 1), for board k of N, rounded toward zero to a millionth of a degree.
+- A direction's length is the sum of its segments' rounded lengths. Its angle is worked out in floats, so one that's within about 10⁻¹³° of a half millionth may round either way.
+- An angle's worst board has the lowest seed in a tie, and only then the lowest angle. Its median is the middle size of skew, or the larger of the middle two.
 - A budget is held in femtoseconds, as a skew is, so one that doesn't fit in 64 bits (over 9 × 10¹⁵ ps) is refused.
 - A study's picture is its worst board's, and also gives the chosen angle, the number of boards, the tolerance and any verdict. With several angles, it has a chart of worst and median by angle, which marks the choice and any budget. No text covers another.
 - That chart's scale is logarithmic, so that 0.5 ps can be told from 1 ps beside 170 ps. A skew or a budget of 0 has a line of its own, under the scale.

@@ -85,10 +85,10 @@ test "a study uses it for every board" with scenarios {
   with_tool(() => {
     study = "--boards 10 --angles 0:6:2 --tolerance 0.5 --budget 3"
     expect summary_of("--wander 0 --laminate 3.6 {study} 0,0 50,0") == [
-      "angle 0: worst 30.587 ps, median 4.358 ps, 6 of 10 over budget",
-      "angle 2: worst 1.607 ps, median 0.999 ps, 0 of 10 over budget",
-      "angle 4: worst 1.109 ps, median 0.650 ps, 0 of 10 over budget",
-      "angle 6: worst 0.804 ps, median 0.379 ps, 0 of 10 over budget",
+      "angle 0: worst 31.306 ps, median 30.805 ps, 10 of 10 over budget",
+      "angle 2: worst 1.607 ps, median 1.139 ps, 0 of 10 over budget",
+      "angle 4: worst 1.109 ps, median 0.818 ps, 0 of 10 over budget",
+      "angle 6: worst 0.830 ps, median 0.483 ps, 0 of 10 over budget",
       "chosen   angle 2, whose worst board is --angle 1.722223 --seed 3",
       "route    50 mm in 2,500 steps",
       "P delay  316.909 ps",

@@ -1,6 +1,7 @@
 // The command line, and the board that it describes.
 import cli
 import ./board { Board }
+import ./direction { main_directions }
 import ./laminate { Dk, Laminate, is_mixture }
 import ./plan { BoardCount, Budget, Plan, Sample, Tolerance, has_seeds }
 import ./route { Point }
@@ -26,6 +27,9 @@ pub GivenAngle is FromText {
 }
 
 // Works out how much a board's glass weave skews a differential pair. Lengths are in mm.
+// A study tries each board at the angle itself, at its place in an even spread across --tolerance
+// (or a lone board at both ends), and at each angle in that range that lines one of the route's
+// main directions up with the weave. A board's worst try counts.
 pub data Options {
   points: List<Point>,    // X,Y of each corner of the pair's centerline, in order
   pitch: Length,          // from the center of one glass bundle to the next
@@ -42,7 +46,7 @@ pub data Options {
   step: Length = 0.02,    // the length of each step, with a warning above a tenth of the pitch
   boards: BoardCount?,    // studies this many boards, with seeds from --seed up (1 by default)
   angles: Sweep?,         // studies each of these angles, in place of --angle
-  tolerance: Tolerance?,  // studies boards up to this far off each angle (0 by default)
+  tolerance: Tolerance?,  // also tries boards up to this far off each angle (0 by default)
   budget: Budget?,        // studies which angles keep the skew within this (exits with 3 if none)
   out: cli.File?,         // where to save the plots (skew.svg by default)
 }
@@ -109,6 +113,7 @@ pub fn Options.plan(self) -> Plan? {
     boards: @boards else 1,
     first_seed: @seed,
     tolerance: @tolerance else 0,
+    directions: main_directions(route.segments(@points)),
     budget: @budget,
   }
 }

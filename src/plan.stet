@@ -1,5 +1,6 @@
 // Which boards a study tries.
 import ./board { Board }
+import ./direction { Direction }
 import ./units { Angle, Degrees, Picoseconds }
 import ./weave { Weave }
 
@@ -12,15 +13,17 @@ pub fn has_seeds(first_seed: u64, boards: BoardCount) -> Bool {
   first_seed <= u64.max_value() - u64(boards - 1)
 }
 
+// `directions` are the route's main ones.
 pub data Plan {
   angles: List<Angle>,
   boards: BoardCount,
   first_seed: u64,
   tolerance: Tolerance = 0,
+  directions: List<Direction> = [],
   budget: Budget? = none,
 } where angles.size > 0, has_seeds(first_seed, boards)
 
-// One board of a study, as the `--angle` and `--seed` of a single run would name it.
+// One try of a board, as the `--angle` and `--seed` of a single run would name it.
 pub data Sample { angle: Degrees, seed: u64 }
 
 spec fn is_rounded_toward_zero(quotient: Int, dividend: Int, divisor: Int) -> Bool {
@@ -28,7 +31,7 @@ spec fn is_rounded_toward_zero(quotient: Int, dividend: Int, divisor: Int) -> Bo
   if dividend >= 0 { 0 <= left_over < divisor } else { -divisor < left_over <= 0 }
 }
 
-// Returns the board with this index, counted from 0, at one of the study's angles.
+// Returns the board with this index, counted from 0, at its place in the spread about an angle.
 pub fn Plan.sample(self, angle: Angle, index: Int) -> Sample {
   require 0 <= index < @boards
   claim result.seed == @first_seed + index
@@ -46,6 +49,83 @@ pub fn Plan.sample(self, angle: Angle, index: Int) -> Sample {
   gaps = @boards - 1
   offset = if gaps == 0 { 0 } else { @tolerance.units * (2 * index - gaps) / gaps }
   Sample { angle: angle + Degrees.units(offset), seed: @first_seed + u64(index) }
+}
+
+// In millionths of a degree.
+const quarter_turn = 90_000_000
+
+// Says whether turning the route by this angle puts a direction along the warp or the fill.
+spec fn lines_up(direction: Direction, angle: Degrees) -> Bool {
+  (angle.units + direction.units) % 90_000_000 == 0
+}
+
+// Returns the angles from `low` to `high` that line a direction up with the weave.
+fn lined_up(direction: Direction, low: Degrees, high: Degrees) -> List<Degrees> {
+  require low <= high
+  claim every angle in result { low <= angle <= high and lines_up(direction, angle) }
+  claim every angle: Degrees {
+    if low <= angle <= high and lines_up(direction, angle) { result.has(angle) }
+  }
+
+  first = (low + direction).units.ceil_div(quarter_turn)
+  last = (high + direction).units.floor_div(quarter_turn)
+  angles =
+    List.filled_by(last - first + 1, at => Degrees.units((first + at) * quarter_turn) - direction)
+  prove every angle: Degrees {
+    if low <= angle <= high and lines_up(direction, angle) {
+      angles[(angle.units + direction.units) / quarter_turn - first] == angle
+    }
+  }
+
+  angles
+}
+
+// Says whether a board is tried at `tried`, whichever way the route runs.
+spec fn Plan.is_placed(self, angle: Angle, index: Int, tried: Degrees) -> Bool {
+  tried == angle
+    or if @boards == 1 {
+      (tried.units - angle.units).abs() == @tolerance.units
+    } else {
+      tried == @sample(angle, index).angle
+    }
+}
+
+// Says whether a board has to be tried at `tried`, for one of the study's angles.
+pub spec fn Plan.is_tried(self, angle: Angle, index: Int, tried: Degrees) -> Bool {
+  is_within = (tried.units - angle.units).abs() <= @tolerance.units
+  @is_placed(angle, index, tried)
+    or (is_within and any direction in @directions { lines_up(direction, tried) })
+}
+
+// Returns the angles at which a board is tried, each once, lowest first.
+pub fn Plan.tries(self, angle: Angle, index: Int) -> List<Degrees> {
+  require 0 <= index < @boards
+  claim every tried: Degrees { result.has(tried) == @is_tried(angle, index, tried) }
+  claim every at in 1..result.size { result[at - 1] < result[at] }
+
+  // Without a tolerance, the one try is the angle itself.
+  claim if @tolerance == 0 { result.size == 1 and result[0] == angle }
+
+  (low, high) = (angle - @tolerance, angle + @tolerance)
+  var tries: List<Degrees> = if @boards == 1 {
+    [low, angle, high]
+  } else {
+    [angle, @sample(angle, index).angle]
+  }
+
+  for done, direction in @directions {
+    invariant every tried: Degrees {
+      tries.has(tried)
+        == (@is_placed(angle, index, tried)
+          or (low <= tried <= high and any each in @directions[..done] { lines_up(each, tried) }))
+    }
+
+    tries += lined_up(direction, low, high)
+  }
+
+  tries.sort()
+  tries.dedup()
+  tries
 }
 
 // Lays a design at this angle, on this seed's cloth.

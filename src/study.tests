@@ -1,7 +1,9 @@
 import ./plan { Budget }
 
 fn outcome_of(sizes: [Femtoseconds], budget: Budget? = none) -> Outcome {
-  Outcome(Plan { angles: [2], boards: sizes.size, first_seed: 10, budget }, 2, sizes)
+  plan = Plan { angles: [2], boards: sizes.size, first_seed: 10, budget }
+  trials = List.filled_by(sizes.size, at => Trial { sample: plan.sample(2, at), size: sizes[at] })
+  Outcome(plan, 2, trials)
 }
 
 test "the worst board has the lowest seed in a tie" {
@@ -19,7 +21,11 @@ test "the median is the middle size, or the larger of the middle two" {
 // Takes each angle, and its worst skew.
 fn chosen_angle(worsts: [(Angle, Femtoseconds)], budget: Budget? = none) -> Angle {
   plan = Plan { angles: worsts.map(each => each.0), boards: 1, first_seed: 1, budget }
-  choose(worsts.map(((angle, worst)) => Outcome(plan, angle, [worst]))).angle
+  outcomes = worsts.map(((angle, size)) => {
+    Outcome(plan, angle, [Trial { sample: plan.sample(angle, 0), size }])
+  })
+
+  choose(outcomes).angle
 }
 
 test "the smallest worst is chosen, then the angle nearest 0, then the positive one" {

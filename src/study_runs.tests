@@ -142,10 +142,10 @@ test "the least turn that meets the budget is chosen" with scenarios {
   with_tool(() => {
     result = run("--boards 50 --angles 0:6:2 --tolerance 1 --budget 5 0,0 50,0")
     expect result == printed([
-      "angle 0: worst 53.407 ps, median 8.103 ps, 29 of 50 over budget",
-      "angle 2: worst 12.584 ps, median 2.269 ps, 7 of 50 over budget",
-      "angle 4: worst 3.289 ps, median 0.853 ps, 0 of 50 over budget",
-      "angle 6: worst 1.818 ps, median 0.527 ps, 0 of 50 over budget",
+      "angle 0: worst 58.247 ps, median 51.645 ps, 50 of 50 over budget",
+      "angle 2: worst 12.584 ps, median 3.342 ps, 12 of 50 over budget",
+      "angle 4: worst 3.289 ps, median 1.494 ps, 0 of 50 over budget",
+      "angle 6: worst 1.818 ps, median 1.046 ps, 0 of 50 over budget",
       "chosen   angle 4, whose worst board is --angle 3 --seed 1",
       "route    50 mm in 2,500 steps",
       "P delay  340.268 ps",
@@ -179,9 +179,9 @@ test "a study that misses its budget prints as usual, and exits with 3" with sce
     result = run("--wander 0 --boards 7 --angles -0.5:2:1 --tolerance 0.5 --budget 3 0,0 50,0")
     expect result == printed(
       [
-        "angle -0.5: worst 58.338 ps, median 8.830 ps, 4 of 7 over budget",
-        "angle 0.5: worst 58.452 ps, median 7.446 ps, 5 of 7 over budget",
-        "angle 1.5: worst 4.971 ps, median 2.105 ps, 2 of 7 over budget",
+        "angle -0.5: worst 59.256 ps, median 58.452 ps, 7 of 7 over budget",
+        "angle 0.5: worst 59.256 ps, median 58.452 ps, 7 of 7 over budget",
+        "angle 1.5: worst 4.971 ps, median 2.160 ps, 2 of 7 over budget",
         "chosen   angle 1.5, whose worst board is --angle 1.166667 --seed 2",
         "route    50 mm in 2,500 steps",
         "P delay  338.809 ps",
@@ -218,19 +218,20 @@ test "a coarse study warns once, and a femtosecond over the budget misses it" wi
     lone = "--wander 0 --angle 10 --step 0.42 --tolerance 2 0,0 100,0"
     missed = printed(
       [
-        "angle 10: worst 2.506 ps, median 2.506 ps, 1 of 1 over budget",
-        "chosen   angle 10, whose worst board is --angle 10 --seed 1",
+        "angle 10: worst 3.872 ps, median 3.872 ps, 1 of 1 over budget",
+        "chosen   angle 10, whose worst board is --angle 8 --seed 1",
         "route    100 mm in 239 steps",
-        "P delay  678.196 ps",
-        "N delay  680.702 ps",
-        "skew     -2.506 ps (N arrives later)",
+        "P delay  681.519 ps",
+        "N delay  685.391 ps",
+        "skew     -3.872 ps (N arrives later)",
         "budget   2.505 ps, missed",
       ],
       exit_code: 3,
     )
     expect run("{lone} --budget 2.505") == CommandResult { ..missed, stderr: warning_line }
     expect read_file("skew.svg") is not none
-    expect run("{lone} --budget 2.506").exit_code == 0
+    expect run("{lone} --budget 3.871").exit_code == 3
+    expect run("{lone} --budget 3.872").exit_code == 0
     expect run("--step 1 --boards 3 --angles 0:2:1 0,0 5,0").stderr == warning_line
   })
 }

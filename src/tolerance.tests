@@ -106,3 +106,12 @@ test "of tries that tie, the lowest angle is named" with scenarios {
     ])
   })
 }
+
+test "the help says where a board is tried" with scenarios {
+  with_tool(() => {
+    help = run_command("--help").stdout.words().list().join(" ")
+    for place in ["at the angle itself", "at both ends", "main directions up with the weave"] {
+      expect help.contains(place)
+    }
+  })
+}

@@ -160,10 +160,10 @@ cmp expected out
 # The study in README.md, which gives the same output every time.
 run --boards 50 --angles 0:6:2 --tolerance 1 --budget 5 0,0 50,0
 cat > expected <<END
-angle 0: worst 53.407 ps, median 8.103 ps, 29 of 50 over budget
-angle 2: worst 12.584 ps, median 2.269 ps, 7 of 50 over budget
-angle 4: worst 3.289 ps, median 0.853 ps, 0 of 50 over budget
-angle 6: worst 1.818 ps, median 0.527 ps, 0 of 50 over budget
+angle 0: worst 58.247 ps, median 51.645 ps, 50 of 50 over budget
+angle 2: worst 12.584 ps, median 3.342 ps, 12 of 50 over budget
+angle 4: worst 3.289 ps, median 1.494 ps, 0 of 50 over budget
+angle 6: worst 1.818 ps, median 1.046 ps, 0 of 50 over budget
 chosen   angle 4, whose worst board is --angle 3 --seed 1
 route    50 mm in 2,500 steps
 P delay  340.268 ps
