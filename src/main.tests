@@ -41,7 +41,7 @@ test "the printed skew is the difference of the printed delays" (seed: u64, degr
 }
 
 fn expect_model_summary(design: Design) {
-  stdout = run_command(design.command_line()).stdout
+  CommandResult { stdout, stderr, .. } = run_command(design.command_line())
   pieces = design.pieces()
   length = pieces[pieces.size - 1].to
   steps = pieces.size.with_noun("step", "steps")
@@ -57,6 +57,12 @@ fn expect_model_summary(design: Design) {
   expect F64(printed_time(stdout, "P delay")).is_near(p, rounding)
   expect F64(printed_time(stdout, "N delay")).is_near(n, rounding)
   expect F64(printed_time(stdout, "skew")).is_near(p - n, 2.0 * rounding)
+
+  // Glass is never left out without a warning in both places, and there's none otherwise.
+  is_left_out = pieces.any(piece => piece.p.glass_left_out + piece.n.glass_left_out > 0.0)
+  for text in [stderr, read_file("skew.svg") else panic("there are no plots")] {
+    expect text.count("--laminate asks for more glass") == if is_left_out { 1 } else { 0 }
+  }
 }
 
 test "README's example gives the plain model's numbers" with scenarios {

@@ -188,8 +188,8 @@ fn Design.glass_scale(self) -> F64? {
   wanted / (2.0 / 3.0 * F64(@bundle_width) / F64(@pitch))
 }
 
-// `delay` is in picoseconds per millimeter.
-pub data Values { dk: F64, ohms: F64, delay: F64 }
+// `delay` is in picoseconds per millimeter. `glass_left_out` is the share that didn't fit.
+pub data Values { dk: F64, ohms: F64, delay: F64, glass_left_out: F64 }
 
 // Returns what a leg meets at this place, which is in the route's own axes.
 fn Design.values_at(self, x: F64, y: F64) -> Values {
@@ -211,13 +211,17 @@ fn Design.values_at(self, x: F64, y: F64) -> Values {
   cloth_y = x * turn.sin() + y * turn.cos()
   warp = @thickness(weave, :warp, cloth_x, cloth_y)
   fill = @thickness(weave, :fill, cloth_y, cloth_x)
-  var share = (warp + fill) / 2.0
-  if @glass_scale() is some(scale) {
-    share = min(((share * 1e6).round() * scale).round() / 1e6, 1.0)
-  }
+  var asked = (warp + fill) / 2.0
+  if @glass_scale() is some(scale) { asked = ((asked * 1e6).round() * scale).round() / 1e6 }
 
+  share = min(asked, 1.0)
   dk = @resin + (@glass - @resin) * share
-  Values { dk, ohms: line.vacuum_ohms() / dk.sqrt(), delay: dk.sqrt() / light_mm_per_ps }
+  Values {
+    dk,
+    ohms: line.vacuum_ohms() / dk.sqrt(),
+    delay: dk.sqrt() / light_mm_per_ps,
+    glass_left_out: if @laminate is none { 0.0 } else { asked - share },
+  }
 }
 
 // `from` and `to` are nanometers from the start of the route.

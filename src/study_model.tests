@@ -114,16 +114,16 @@ fn Choices.tries(self, angle: Int, index: Int) -> List<Int> {
   Set.of(tries).keys().sorted()
 }
 
-data SingleRun { arguments: Text, summary: Text, size: Int }
+data SingleRun { arguments: Text, summary: Text, warnings: Text, size: Int }
 
 // Runs a board's worst try.
 fn Choices.single_run(self, angle: Int, index: Int) -> SingleRun {
   tries = @tries(angle, index).map(tried => (tried, @size_at(tried, index)))
   (turned, size) = tries.sorted_by(each => -each.1)[0]
   arguments = "--angle {degrees(turned)} --seed {Int(@seed) + index}"
-  summary = @run(arguments).stdout
+  CommandResult { stdout: summary, stderr: warnings, .. } = @run(arguments)
   expect summary.lines()[3].words().list()[1].trim_prefix("-") == picoseconds(size)
-  SingleRun { arguments, summary, size }
+  SingleRun { arguments, summary, warnings, size }
 }
 
 // The runs are sorted from the worst to the best, and by seed in a tie.
@@ -172,7 +172,11 @@ fn expect_single_runs_agree(choices: Choices) {
   arguments.add(
     " --angles {degrees(start * gap)}:{degrees(rows[rows.size - 1].angle)}:{degrees(gap)}"
   )
-  var expected = CommandResult { stdout: rows.map(row => row.line(budget)).join("") }
+  var expected = CommandResult {
+    stdout: rows.map(row => row.line(budget)).join(""),
+    stderr: worst.warnings,
+  }
+
   expected.stdout.add("chosen   angle {degrees(chosen.angle)}, whose worst board is ")
   expected.stdout.add("{worst.arguments}\n{worst.summary}")
   if budget is some(most) {
