@@ -1,7 +1,7 @@
 # Notes
 
 ## Open questions about the spec
-- What should a high `--laminate` do where it asks for more than all glass? The ticket's scaling can take a step's share past 1, and so its constant past the glass's, against rule 2 and SPEC.md. On README's board, that starts at about 4.3. For now the rule wins in just those steps: they're all glass, and the rest is left out. So the board averages nearer the resin than DK, and nothing says so in the run. The other ways are to refuse such a DK, to warn, or to move the spare glass between the bundles.
+- Should a study warn when `--laminate` leaves glass out of a try that isn't the one named? The warning is for "the summarized board", so for now it doesn't. Yet such a try still counts toward the worst, the median and the verdict, with a skew that may be too low. It takes a constant near where the loss starts, or a route that meets few crossings.
 
 ## Rules that must always hold
 1. Every part of my route is counted once. The steps cover each segment exactly, and only a segment's last step is shortened.
@@ -10,11 +10,12 @@
 4. A fine step doesn't round my delay or my skew away.
 5. The same options and seed always give me the same board, numbers and picture.
 6. I'm never given a skew from a coarse step without the warning, on the terminal or in the picture, and I'm never warned otherwise. A step is coarse when it's more than a tenth of the pitch, compared exactly.
-7. The warning changes no number, no exit code and nothing in the summary.
+7. A warning changes no number, no exit code and nothing in the summary.
 8. I'm told `met` just when some angle has no board over budget, and then the chosen angle has none. Every board counts once.
 9. A study's try has exactly the skew of a single run with its angle and seed. The summary and plots are those of the try named.
 10. `--laminate` moves no bundle and no step. If the mean share of glass that it asks for is the cloth's own, every number is as it would be without it.
 11. Adding a tolerance never lowers an angle's worst, median or number over budget, so it never turns `missed` into `met`. Without a tolerance, a board's one try is the angle itself.
+12. I'm never given a summary or picture with glass left out by `--laminate` without that warning, and never get it otherwise. Glass is left out when, in some step of the summarized board, either leg's scaled and rounded share is more than all glass.
 
 ## Other rules
 - Bends add no skew. Both legs are as long as the centerline, as if the pair had been length-matched.
@@ -22,7 +23,7 @@
 - The seed also chooses where the cloth lies under the route.
 - The line is a centered stripline. `--planes` changes its impedance, but not the skew.
 - Only the pitch and the step decide whether a step is coarse, however short the route is, and the default step counts like any other.
-- The warning goes to standard error once, after the summary, even when the summary or the plots go there too. So with `-o /dev/stderr`, it follows `</svg>`. A run with wrong options, or whose plots can't be saved, gives none. The picture has it under its title, where it covers no other text.
+- Each warning goes to standard error once, after the summary, even when the summary or the plots go there too. So with `-o /dev/stderr`, it follows `</svg>`. A run with wrong options, or whose plots can't be saved, gives none. The picture has it under its title, where it covers no other text. If both apply, the step's comes first.
 - Numbers have at most 6 decimal places, apart from the budget, which has 3, and a single run's angle, which has any number. Zeros at the end don't count. A segment's length is rounded to the nearest nanometer, and a delay per length to the nearest femtosecond per meter.
 - Lengths are at most 10 m, coordinates are within 10 m of the origin, and dielectric constants are from 1 to 1000. That keeps a step's delay within 64 bits.
 - The resin's constant may be higher than the glass's.
@@ -39,9 +40,9 @@
 - The close-up shows the middle of the longest segment, and draws cloth that's too fine to see as a tint. The grid on the route's map shows the weave's direction, and not its pitch.
 - The map gives a corner's distance only where that wouldn't cover the close-up's label or an earlier corner's.
 - A wrong command line exits with 2. If the plots can't be saved, it exits with 1 and prints no skew. If the summary can't be written to standard output, it exits with 101, or with 141 if a pipe was closed. On standard error, that goes unreported.
-- A coarse step is still warned of when the run exits with 101, since its picture was saved. A warning that can't be written goes unreported.
+- A warning is still given when the run exits with 101, since the picture was saved. A warning that can't be written goes unreported.
 - The summary goes to standard error whenever the plots' file is standard output, by any name.
-- All of a study's text is its summary, for the rules on streams, failed saves and the warning. It's printed at once, after the plots are saved. A run that misses its budget exits with 3 only where it would otherwise exit with 0.
+- All of a study's text is its summary, for the rules on streams, failed saves and the warnings. It's printed at once, after the plots are saved. A run that misses its budget exits with 3 only where it would otherwise exit with 0.
 - A study's option makes the run a study even at its default value, as `--boards 1` does.
 - The limit of 360 is on the numbers that are given, BY among them. The tolerance can take a try's angle past it. Angles aren't wrapped, so 359 is further from 0 than 2 is.
 - A board's offset in the spread is the tolerance × (2k − (N − 1)) / (N − 1), for board k of N, rounded toward zero to a millionth of a degree.

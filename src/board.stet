@@ -6,7 +6,7 @@ import ./route { Place, Segment, Span, places, places_in, places_start }
 import ./stripline { Stripline }
 import ./totals { LegTiming, Timing, Totals }
 import ./units { Femtoseconds, Length, Nanometers }
-import ./weave { Weave }
+import ./weave { Share, Weave }
 
 // `angle` is in degrees, counterclockwise from the warp to the route's x axis.
 pub data Board {
@@ -50,19 +50,30 @@ pub data Reading { dk: Dk, ohms: F64, timing: LegTiming }
 // `start` is measured from the start of the route, and `skew` is the skew up to the step's end.
 pub data Step { start: Nanometers, length: Nanometers, p: Reading, n: Reading, skew: Femtoseconds }
 
-// The dielectric constant under a leg, in the middle of a place. It's written apart from `dk_at`,
-// so that a slip there can't change the claims too.
-spec fn Board.dk_in(self, place: Place, leg: Leg) -> Dk {
+// The cloth's share of glass under a leg, in the middle of a place. It's written apart from
+// `dk_at`, so that a slip there can't change the claims too.
+spec fn Board.share_in(self, place: Place, leg: Leg) -> Share {
   middle = @track(place.segment).position(leg, F64(place.from + place.to) / 2.0)
-  @laminate.local_dk(@laminate.scaled_share(@weave.cloth, @weave.glass_share(middle, @line.width)))
+  @weave.glass_share(middle, @line.width)
 }
 
-// Says whether a step has this place's length, and each leg the delay per length that it meets
-// there.
+spec fn Board.dk_in(self, place: Place, leg: Leg) -> Dk {
+  @laminate.local_dk(@laminate.scaled_share(@weave.cloth, @share_in(place, leg)).share)
+}
+
+// Says whether the laminate asks for more than all glass under either leg.
+pub spec fn Board.loses_glass_in(self, place: Place) -> Bool {
+  @laminate.asks_too_much(@weave.cloth, @share_in(place, :p))
+    or @laminate.asks_too_much(@weave.cloth, @share_in(place, :n))
+}
+
+// Says whether a step has this place's length, each leg the delay per length that it meets there,
+// and any loss of glass.
 spec fn Board.is_timed_at(self, timing: Timing, place: Place) -> Bool {
   timing.length == place.length()
     and timing.p.slowness == stripline.slowness(@dk_in(place, :p))
     and timing.n.slowness == stripline.slowness(@dk_in(place, :n))
+    and timing.loses_glass == @loses_glass_in(place)
 }
 
 spec fn Board.is_read_at(self, reading: Reading, place: Place, leg: Leg) -> Bool {
@@ -110,6 +121,9 @@ pub fn Board.walk(self, visit: fn(Step)) -> Totals {
   // The totals have one step for each place, in order.
   claim result.steps.size == places(@route, @step).size
   claim every at, place in places(@route, @step) { @is_timed_at(result.steps[at], place) }
+
+  // They say that glass was left out just if it was, at some place.
+  claim result.loses_glass == any place in places(@route, @step) { @loses_glass_in(place) }
 
   // One step is reported for each place, in order, with what each leg meets there.
   claim report.calls.size == places(@route, @step).size
@@ -173,10 +187,15 @@ fn Board.walk_segment(self, segment: Segment, edit totals: Totals, visit: fn(Ste
     invariant report.calls.size == index and is_latest_skew(totals.skew, old totals.skew)
 
     span = segment.span(@step, index)
-    p_dk = @dk_at(track, :p, span)
-    n_dk = @dk_at(track, :n, span)
+    (p_dk, p_loses_glass) = @dk_at(track, :p, span)
+    (n_dk, n_loses_glass) = @dk_at(track, :n, span)
     start = totals.length
-    timing = totals.add(span.length, stripline.slowness(p_dk), stripline.slowness(n_dk))
+    timing = totals.add(
+      span.length,
+      stripline.slowness(p_dk),
+      stripline.slowness(n_dk),
+      p_loses_glass or n_loses_glass,
+    )
     step = Step {
       start,
       length: span.length,
@@ -189,13 +208,14 @@ fn Board.walk_segment(self, segment: Segment, edit totals: Totals, visit: fn(Ste
   }
 }
 
-// Returns the dielectric constant under a leg, in the middle of a step.
-fn Board.dk_at(self, track: Track, leg: Leg, span: Span) -> Dk {
-  claim min(@laminate.glass, @laminate.resin) <= result <= max(@laminate.glass, @laminate.resin)
+// Returns the dielectric constant under a leg, in the middle of a step, and whether glass was left
+// out there.
+fn Board.dk_at(self, track: Track, leg: Leg, span: Span) -> (Dk, Bool) {
+  claim min(@laminate.glass, @laminate.resin) <= result.0 <= max(@laminate.glass, @laminate.resin)
 
   middle = track.position(leg, F64(2 * span.start + span.length) / 2.0)
-  share = @weave.glass_share(middle, @line.width)
-  @laminate.local_dk(@laminate.scaled_share(@weave.cloth, share))
+  scaled = @laminate.scaled_share(@weave.cloth, @weave.glass_share(middle, @line.width))
+  (@laminate.local_dk(scaled.share), scaled.loses_glass)
 }
 
 // With the cloth's own mean, a leg meets the constant that it would with no overall one.

@@ -10,6 +10,7 @@ import ./route
 import ./route_map
 import ./study { Study }
 import ./summary
+import ./totals { Totals }
 import ./units { Femtoseconds, Millimeters, degrees_text, millimeters_text }
 
 const style: Html = embed "style.html"
@@ -109,10 +110,9 @@ fn beside(frame: Frame) -> Frame {
 }
 
 // Draws the figure, once it has every step. In a study, the board is the chosen angle's worst.
-pub fn Figure.svg(self, board: Board, studied: Study?) -> Text {
+pub fn Figure.svg(self, board: Board, totals: Totals, studied: Study?) -> Text {
   title = "Glass weave skew: {summary.skew_text(@skew)}"
-  var body = header(title)
-  if board.has_coarse_step() { body.add(coarse_step_warning()) }
+  var body = header(title, warnings(board, totals))
   body.add(picture_frame.heading("Route, and the weave's direction"))
   body.add(route_map.draw(board, @close_up.stretch, picture_frame))
   body.add(beside(picture_frame).heading("Close-up of the pair on the glass"))
@@ -158,23 +158,41 @@ fn Figure.skew_chart(self, frame: Frame) -> Html {
   svg
 }
 
-fn header(title: Str) -> Html {
-  var svg = label("title", left, 42.0, title)
+fn warnings(board: Board, totals: Totals) -> List<Str> {
+  var found = List<Str>()
+  if board.has_coarse_step() {
+    found.push("The step is more than a tenth of the pitch, so this skew may be far off.")
+  }
+
+  if totals.loses_glass {
+    found.push(
+      "--laminate asks for more glass than these bundles hold, so this skew may be too low"
+    )
+  }
+
+  found
+}
+
+fn header(title: Str, warning_texts: [Str]) -> Html {
+  // There's room for one warning under the legend. A second moves the header up into the margin.
+  row_height = 17.0
+  top = 42.0 - row_height * F64(max(warning_texts.size - 1, 0))
+  var svg = label("title", left, top, title)
   for index, leg in Leg.all {
     x = left + F64(index) * 130.0
-    svg.add(chart.polyline("line {leg.name}", [vec2(x, 66.0), vec2(x + 22.0, 66.0)]))
-    svg.add(label("note", x + 28.0, 70.0, leg.label))
+    svg.add(chart.polyline("line {leg.name}", [vec2(x, top + 24.0), vec2(x + 22.0, top + 24.0)]))
+    svg.add(label("note", x + 28.0, top + 28.0, leg.label))
   }
 
   note = "Pale bands hold every step. The lines over them are running means."
-  svg.add(label("note", left + 260.0, 70.0, note))
+  svg.add(label("note", left + 260.0, top + 28.0, note))
+  for index, text in warning_texts { svg.add(warning(text, top + 47.0 + F64(index) * row_height)) }
   svg
 }
 
 // This isn't styled by the style sheet, so that it leaves no trace in the other pictures.
-fn coarse_step_warning() -> Html {
-  text = "The step is more than a tenth of the pitch, so this skew may be far off."
-  "<text class='warning' style='font-weight: bold; fill: #c00' x='{left}' y='89'>{text}</text>\n"
+fn warning(text: Str, y: F64) -> Html {
+  "<text class='warning' style='font-weight: bold; fill: #c00' x='{left}' y='{y}'>{text}</text>\n"
 }
 
 fn length_text(length: Millimeters) -> Text { "{millimeters_text(length.units)} mm" }

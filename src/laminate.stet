@@ -46,24 +46,36 @@ pub spec fn Laminate.has_own_mean(self, cloth: Cloth) -> Bool {
       == (@glass.units - @resin.units) * 2 * cloth.bundle_width.units
 }
 
+// Says whether this share, once it's scaled and rounded, is more than all glass.
+pub spec fn Laminate.asks_too_much(self, cloth: Cloth, share: Share) -> Bool {
+  overall = @overall else return false
+  (wanted, own) = (@wanted_mean(overall), own_mean(cloth))
+  @glass != @resin and 2 * share * wanted.0 * own.1 >= 2_000_001 * wanted.1 * own.0
+}
+
+// `loses_glass` says that the share would have been more than all glass.
+pub data Scaled { share: Share, loses_glass: Bool = false }
+
 // Scales the cloth's share of glass at one place, by the mean share that `overall` calls for over
 // the cloth's own mean.
-pub fn Laminate.scaled_share(self, cloth: Cloth, share: Share) -> Share {
+pub fn Laminate.scaled_share(self, cloth: Cloth, share: Share) -> Scaled {
   claim if @overall is some(given) and @glass != @resin {
-    is_scaled(share, result, @wanted_mean(given), own_mean(cloth))
+    is_scaled(share, result.share, @wanted_mean(given), own_mean(cloth))
   } else {
-    result == share
+    result.share == share
   }
 
+  claim result.loses_glass == @asks_too_much(cloth, share)
+
   // Asking for the cloth's own mean changes nothing, and no glass appears where the cloth has none.
-  claim if @has_own_mean(cloth) { result == share }
-  claim if share == 0 { result == 0 }
+  claim if @has_own_mean(cloth) { result.share == share and not result.loses_glass }
+  claim if share == 0 { result.share == 0 }
   claim never panics
 
-  overall = @overall else return share
+  overall = @overall else return Scaled { share }
 
   // Any amount of glass gives the same constant.
-  if @glass == @resin { return share }
+  if @glass == @resin { return Scaled { share } }
 
   // A lens fills 2/3 of its box, so the cloth's own mean is 2/3 of its bundle width over its pitch.
   dividend = i128(share) * (overall.units - @resin.units).abs() * 3 * cloth.pitch.units
@@ -71,7 +83,7 @@ pub fn Laminate.scaled_share(self, cloth: Cloth, share: Share) -> Share {
   scaled = (dividend + divisor / 2) / divisor
 
   // No place can be more than all glass, so what doesn't fit is left out.
-  Int(min(scaled, whole_share))
+  Scaled { share: Int(min(scaled, whole_share)), loses_glass: scaled > whole_share }
 }
 
 // Returns the mean of the two constants, weighted by volume, to the nearest millionth.

@@ -2,7 +2,7 @@
 const cloth = Cloth { pitch: 0.5, bundle_width: 0.3, wander: 0.05 }
 
 fn scaled(share: Share, overall: Dk?, glass: Dk = 6, resin: Dk = 3) -> Share {
-  Laminate { glass, resin, overall }.scaled_share(cloth, share)
+  Laminate { glass, resin, overall }.scaled_share(cloth, share).share
 }
 
 test "a share is scaled by the wanted mean over the cloth's own" {
@@ -23,6 +23,20 @@ test "no place is more than all glass" {
   expect scaled(each(400_000, 400_001, whole_share), 6) == whole_share
 }
 
+test "glass is only lost if the rounded share is more than all glass" {
+  // Before rounding, these are over by 0, 2.5, 0.67, 0.5 and 0.42 millionths.
+  (share, overall, loses_glass): (Share, Dk, Bool) = each(
+    (400_000, 6, false),
+    (400_001, 6, true),
+    (800_000, 4.500001, true),
+    (666_667, 4.8, true),
+    (500_000, 5.400001, false),
+  )
+
+  expect Laminate { glass: 6, resin: 3, overall }.scaled_share(cloth, share)
+    == Scaled { share: whole_share, loses_glass }
+}
+
 test "the cloth's own mean, no constant, or one material leaves a share alone" (share: Share) {
   expect scaled(share, 4.2) == share
   expect scaled(share, none) == share
@@ -33,8 +47,8 @@ test "the largest and smallest sizes and constants are scaled exactly" {
   widest = Cloth { pitch: 10_000, bundle_width: 10_000, wander: 0 }
   thinnest = Cloth { ..widest, bundle_width: 0.000001 }
   all_glass = Laminate { glass: 1000, resin: 1, overall: 1000 }
-  expect all_glass.scaled_share(widest, 666_665) == 999_998
-  expect all_glass.scaled_share(thinnest, 0) == 0
-  expect all_glass.scaled_share(thinnest, each(1, whole_share)) == whole_share
-  expect Laminate { ..all_glass, overall: 1.000001 }.scaled_share(thinnest, 1000) == 15_015
+  expect all_glass.scaled_share(widest, 666_665).share == 999_998
+  expect all_glass.scaled_share(thinnest, 0).share == 0
+  expect all_glass.scaled_share(thinnest, each(1, whole_share)).share == whole_share
+  expect Laminate { ..all_glass, overall: 1.000001 }.scaled_share(thinnest, 1000).share == 15_015
 }

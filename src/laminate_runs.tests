@@ -104,7 +104,11 @@ test "the glass's own constant is accepted, and makes no leg slower than solid g
   with_tool(() => {
     // In this one step, P is over more glass than the cloth's mean, and so is N.
     step = "--wander 0 --seed 9 0,0 0.02,0"
-    expect summary_of("--laminate 6.1 {step}") == summary_of("--resin 6.1 {step}")
+    words = "--laminate asks for more glass than these bundles hold, so this skew may be too low"
+    expect run("--laminate 6.1 {step}") == CommandResult {
+      stdout: summary_of("--resin 6.1 {step}").join("\n") + "\n",
+      stderr: "weave-skew: warning: {words}\n",
+    }
   })
 }
 

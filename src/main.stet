@@ -10,8 +10,10 @@ import ./study { Study }
 import ./summary
 import ./totals { Totals, same_steps_give_same_skew }
 
-const warning =
+const step_warning =
   "weave-skew: warning: --step is more than a tenth of --pitch, so this skew may be far off"
+
+const glass_warning = "weave-skew: warning: --laminate asks for more glass than these bundles hold, so this skew may be too low"
 
 // Says whether the plots are saved, and this is the summary of the board that was asked for. In a
 // study, that's the chosen angle's worst board.
@@ -42,6 +44,11 @@ spec fn is_step_coarse() -> Bool {
   any cli.read<Options>(_, _, _, _, _) returned asked { asked.step.units > asked.pitch.units / 10 }
 }
 
+// Says whether the board that's summarized has a step with glass left out.
+spec fn is_glass_lost() -> Bool {
+  any plot_walk(_, _) returned summed { summed.loses_glass }
+}
+
 // A study walks its other boards in parallel, where claims can't follow, so main's name this walk.
 fn plot_walk(board: Board, edit plots: Figure) -> Totals {
   claim any Board.walk(walked, _) returned summed {
@@ -69,17 +76,33 @@ fn main() -> u8 {
 
   // A skew is only printed once its plots are saved, and it's that of the board that was asked for.
   claim before Console.print(text) { is_summary_due(text) }
-  claim before io.print_error(text) { is_summary_due(text) or text == warning }
-
-  // The warning only follows the summary of a coarse step, and such a summary always gets one.
   claim before io.print_error(text) {
-    if text == warning {
+    is_summary_due(text) or text == step_warning or text == glass_warning
+  }
+
+  // The step's warning only follows the summary of a coarse step, and such a summary always gets
+  // one.
+  claim before io.print_error(text) {
+    if text == step_warning {
       is_step_coarse() and Console.print.calls.size + io.print_error.calls.size == 1
     }
   }
 
   claim if io.save_or_print returned _ {
-    io.print_error(warning).calls.size == if is_step_coarse() { 1 } else { 0 }
+    io.print_error(step_warning).calls.size == if is_step_coarse() { 1 } else { 0 }
+  }
+
+  // So it is with glass that's left out, whose warning comes after both.
+  claim before io.print_error(text) {
+    if text == glass_warning {
+      is_glass_lost()
+        and Console.print.calls.size + io.print_error.calls.size
+          == if is_step_coarse() { 2 } else { 1 }
+    }
+  }
+
+  claim if io.save_or_print returned _ {
+    io.print_error(glass_warning).calls.size == if is_glass_lost() { 1 } else { 0 }
   }
 
   // Besides that, standard output only gets the help or the plots.
@@ -110,7 +133,8 @@ fn main() -> u8 {
   }
 
   claim if io.save_or_print returned _ {
-    Console.print.calls.size + io.print_error.calls.size - io.print_error(warning).calls.size == 1
+    Console.print.calls.size + io.print_error.calls.size
+      == 1 + io.print_error(step_warning).calls.size + io.print_error(glass_warning).calls.size
   }
 
   given = cli.read<Options>("weave-skew") catch e { return cli.report(e) }
@@ -124,7 +148,7 @@ fn main() -> u8 {
 
   // This is asked first, since saving replaces the file. If the path is bad, saving says so.
   plots_take_stdout = io.is_same_file(out, "/dev/stdout") catch _ { false }
-  io.save_or_print(out, add => add(plots.svg(board, studied))) catch e {
+  io.save_or_print(out, add => add(plots.svg(board, totals, studied))) catch e {
     return io.report(1, "weave-skew: can't save the plots: {e}")
   }
 
@@ -135,7 +159,8 @@ fn main() -> u8 {
   }
 
   if plots_take_stdout { io.print_error(printed) } else { Console.print(printed) }
-  if board.has_coarse_step() { io.print_error(warning) }
+  if board.has_coarse_step() { io.print_error(step_warning) }
+  if totals.loses_glass { io.print_error(glass_warning) }
 
   // Lost output only becomes exit code 101 if main returns 0, so a miss mustn't hide it.
   if studied is some(found) and found.misses_budget() and not is_output_lost() { 3 } else { 0 }

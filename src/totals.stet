@@ -16,7 +16,9 @@ type Carry = Int where 0 <= it < parts
 
 // One leg's part in a step.
 pub data LegTiming { slowness: Slowness, delay: Femtoseconds }
-pub data Timing { length: SegmentLength, p: LegTiming, n: LegTiming }
+
+// `loses_glass` says that the laminate asked for more than all glass under either leg.
+pub data Timing { length: SegmentLength, p: LegTiming, n: LegTiming, loses_glass: Bool }
 
 // `steps` is only there for the claims, so a walk of any length takes the same memory.
 pub type Totals {
@@ -25,6 +27,7 @@ pub type Totals {
   pub readonly p_delay: Femtoseconds = 0,
   pub readonly n_delay: Femtoseconds = 0,
   pub readonly skew: Femtoseconds = 0,
+  pub readonly loses_glass: Bool = false,
   p_carry: Carry = half,
   n_carry: Carry = half,
   pub readonly steps: ProofOnly<List<Timing>> = proof_only([]),
@@ -32,6 +35,7 @@ pub type Totals {
   claim @step_count == @steps.size and @length == @steps.sum(step => step.length)
   claim @p_delay == @steps.sum(step => step.p.delay)
   claim @n_delay == @steps.sum(step => step.n.delay)
+  claim @loses_glass == any step in @steps { step.loses_glass }
 
   // The skew is the sum of the steps' differences, and the difference of the legs' sums.
   claim @skew == @steps.sum(step => step.p.delay - step.n.delay)
@@ -67,9 +71,16 @@ pub proof fn same_steps_give_same_skew(one: Totals, other: Totals) {
 pub fn Totals.new() -> Totals { Totals {} }
 
 // Adds a step, and returns its delays.
-pub fn Totals.add(edit self, length: SegmentLength, p: Slowness, n: Slowness) -> Timing {
+pub fn Totals.add(
+  edit self,
+  length: SegmentLength,
+  p: Slowness,
+  n: Slowness,
+  loses_glass: Bool = false,
+) -> Timing {
   claim @steps == old @steps + [result]
   claim result.length == length and result.p.slowness == p and result.n.slowness == n
+  claim result.loses_glass == loses_glass
 
   // Time never runs backward.
   claim result.p.delay >= 0 and result.n.delay >= 0
@@ -78,6 +89,7 @@ pub fn Totals.add(edit self, length: SegmentLength, p: Slowness, n: Slowness) ->
     length,
     p: time_leg(length, p, edit @p_carry),
     n: time_leg(length, n, edit @n_carry),
+    loses_glass,
   }
 
   @length += length
@@ -85,6 +97,7 @@ pub fn Totals.add(edit self, length: SegmentLength, p: Slowness, n: Slowness) ->
   @p_delay += timing.p.delay
   @n_delay += timing.n.delay
   @skew += timing.p.delay - timing.n.delay
+  if loses_glass { @loses_glass = true }
   @steps = proof_only(@steps + [timing])
   timing
 }

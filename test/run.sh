@@ -119,6 +119,25 @@ code=0
 "$PROGRAM" $stack_up $coarse > /dev/full 2> errors || code=$?
 [ $code -eq 101 ]
 
+# The warning about glass that's left out follows the same rules, and comes last.
+cp warning warnings
+echo 'weave-skew: warning: --laminate asks for more glass than these bundles hold, so this skew may be too low' >> warnings
+lossy="--laminate 6.1 $coarse"
+run $lossy 2> errors
+cmp warnings errors
+mv skew.svg plots.svg
+cat out warnings > both
+cat plots.svg warnings > warned_plots
+expect_streams /dev/stdout plots.svg both $lossy
+expect_streams /dev/stderr out warned_plots $lossy
+"$PROGRAM" $stack_up $lossy 2>&1 | cmp both -
+"$PROGRAM" $stack_up $lossy > printed 2> /dev/full
+cmp out printed
+code=0
+"$PROGRAM" $stack_up $lossy > /dev/full 2> errors || code=$?
+[ $code -eq 101 ]
+grep -q 'warning: --laminate' errors
+
 # Takes the exit code to expect, and the arguments.
 expect_exit() {
   wanted=$1 code=0
