@@ -40,6 +40,7 @@
 - The close-up shows the middle of the longest segment, and draws cloth that's too fine to see as a tint. The grid on the route's map shows the weave's direction, and not its pitch.
 - The map gives a corner's distance only where that wouldn't cover the close-up's label or an earlier corner's.
 - A wrong command line exits with 2. If the plots can't be saved, it exits with 1 and prints no skew. If the summary can't be written to standard output, it exits with 101, or with 141 if a pipe was closed. On standard error, that goes unreported.
+- The early look at the plots' path covers the default, skew.svg, and refuses any path that ends in `/`, `/.` or `/..`. It doesn't cover permissions, or a link that leads into a missing folder. Those fail at the end.
 - A warning is still given when the run exits with 101, since the picture was saved. A warning that can't be written goes unreported.
 - The summary goes to standard error whenever the plots' file is standard output, by any name.
 - All of a study's text is its summary, for the rules on streams, failed saves and the warnings. It's printed at once, after the plots are saved. A run that misses its budget exits with 3 only where it would otherwise exit with 0.

@@ -4,6 +4,7 @@ import cli
 import io
 import system { Stdout }
 import ./board { Board }
+import ./destination
 import ./figure { Figure }
 import ./options { Options }
 import ./study { Study }
@@ -66,13 +67,17 @@ fn plot_walk(board: Board, edit plots: Figure) -> Totals {
 // Output that's still waiting for its reader isn't lost.
 fn is_output_lost() -> Bool { Stdout.flush() is :failed(reason) and reason is not :busy }
 
+fn report_unsaved(failure: io.Error) -> u8 {
+  io.report(1, "weave-skew: can't save the plots: {failure}")
+}
+
 fn main() -> u8 {
   // Nothing but the command line decides the board, the numbers or the picture.
   claim never uses Clock
   claim never uses Random
   claim never uses Stdin
   claim never uses Env except [cli.read]
-  claim never uses files except [io.save_or_print, io.is_same_file]
+  claim never uses files except [destination.check, io.save_or_print, io.is_same_file]
 
   // A skew is only printed once its plots are saved, and it's that of the board that was asked for.
   claim before Console.print(text) { is_summary_due(text) }
@@ -119,11 +124,19 @@ fn main() -> u8 {
   claim never uses Log except [cli.report, io.report, io.print_error]
   claim if io.save_or_print returned _ { cli.report never called and io.report never called }
 
-  // Good options always get as far as saving. The command then succeeds just if the plots are
-  // saved and no budget is missed. If they're saved, it prints the summary once.
+  // No board is walked until the plots' path has been looked at, and found possible.
+  claim before Study.new(_, _) { destination.check returned _ }
+  claim before plot_walk(_, _) { destination.check returned _ }
+  claim before io.save_or_print(out, _) {
+    any destination.check(checked) returned _ { identical(out, some(checked)) }
+  }
+
+  // Good options and such a path always get as far as saving. The command then succeeds just if the
+  // plots are saved and no budget is missed. If they're saved, it prints the summary once.
   claim cli.read<Options> called
+  claim after cli.read<Options>(_, _, _, _, _) returned _ { destination.check called }
   claim if cli.read<Options> returned _ {
-    io.save_or_print.calls.size == 1
+    io.save_or_print.calls.size == (if destination.check returned _ { 1 } else { 0 })
       and result
         == if io.save_or_print returned _ {
           if is_budget_missed() and not (is_output_lost returned true) { 3 } else { 0 }
@@ -138,18 +151,19 @@ fn main() -> u8 {
   }
 
   given = cli.read<Options>("weave-skew") catch e { return cli.report(e) }
+  out: Path = if given.out is some(file) { file.path() } else { "skew.svg" }
+  destination.check(out) catch e { return report_unsaved(e) }
+
   design = given.board()
   studied = given.plan().map(plan => Study(design, plan))
   board = if studied is some(found) { found.chosen.worst_board.board(design) } else { design }
   var plots = Figure(board)
   totals = plot_walk(board, edit plots)
 
-  out: Path = if given.out is some(file) { file.path() } else { "skew.svg" }
-
   // This is asked first, since saving replaces the file. If the path is bad, saving says so.
   plots_take_stdout = io.is_same_file(out, "/dev/stdout") catch _ { false }
   io.save_or_print(out, add => add(plots.svg(board, totals, studied))) catch e {
-    return io.report(1, "weave-skew: can't save the plots: {e}")
+    return report_unsaved(e)
   }
 
   printed = if studied is some(found) {
