@@ -18,7 +18,7 @@
 12. I'm never given a summary or picture with glass left out by `--laminate` without that warning, and never get it otherwise. Glass is left out when, in some step of the summarized board, either leg's scaled and rounded share is more than all glass.
 
 ## Other rules
-- Bends add no skew. Both legs are as long as the centerline, as if the pair had been length-matched.
+- Both legs are as long as the centerline, whatever its bends.
 - `--seed` chooses the pattern of the bundles' wander, and `--wander` the amount.
 - The seed also chooses where the cloth lies under the route.
 - The line is a centered stripline. `--planes` changes its impedance, but not the skew.

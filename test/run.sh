@@ -194,3 +194,7 @@ diff expected out
 mv skew.svg first.svg
 run --boards 50 --angles 0:6:2 --tolerance 1 --budget 5 0,0 50,0
 cmp first.svg skew.svg
+
+# README.md's example of a bend, which adds no skew since the pair is taken to be length-matched.
+run --boards 50 --angle 15 --tolerance 1 --budget 2 0,0 30,0 30,30
+grep -qx 'budget   2.000 ps, met' out
