@@ -1,6 +1,6 @@
 #!/bin/sh
 # Runs the built program, $PROGRAM, in an empty folder: on a usual board, a long route, the
-# extremes of every option and the largest study.
+# extremes of every option and the largest studies.
 set -eu
 
 stack_up='--pitch 0.42 --bundle-width 0.25 --glass 6.1 --resin 3 --width 0.1 --spacing 0.12'
@@ -167,14 +167,24 @@ expect_exit 101 --budget 0 0,0 1,0 > /dev/full 2> errors
 { expect_exit 3 $missed 2> errors && touch exited_with_3; } | { sleep 3; cmp out -; }
 [ -e exited_with_3 ]
 
-# The largest study, of ten million boards, with the widest tolerance and the last seeds.
-run --boards 10000 --angles -360:360:0.720001 --tolerance 360 --seed 18446744073709541616 0,0 0.02,0
-[ "$(grep -c '^angle ' out)" -eq 1000 ]
+# Runs a study of 1,000 angles on a route, and then a single run of the try that it names.
+run_sweep() {
+  route=$1
+  shift
+  run --angles -360:360:0.720001 --seed 18446744073709541616 "$@" $route
+  [ "$(grep -c '^angle ' out)" -eq 1000 ]
+  tail -n 4 out > expected
+  run $(sed -n 's/^chosen .* whose worst board is //p' out) $route
+  cmp expected out
+}
 
-# A single run of the board that it names gives the same summary.
-tail -n 4 out > expected
-run $(sed -n 's/^chosen .* whose worst board is //p' out) 0,0 0.02,0
-cmp expected out
+# The most boards, with the last seeds. With the widest tolerance, that's slow/largest_study.sh.
+run_sweep '0,0 0.02,0' --boards 10000 --tolerance 1
+
+# The most tries of a board: the widest tolerance, and ten main directions of the same length.
+ten_ways=$(printf '%s\n' 0,0 1105,0 1104,47 1100,105 1092,169 1073,264 1071,272 1020,425 1001,468 \
+  975,520 952,561 | awk -F, '{ x += $1; y += $2; print x "e-5," y "e-5" }')
+run_sweep "$ten_ways" --boards 10 --tolerance 360
 
 # The study in README.md, which gives the same output every time.
 run --boards 50 --angles 0:6:2 --tolerance 1 --budget 5 0,0 50,0
