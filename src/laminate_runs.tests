@@ -1,14 +1,7 @@
 // These tests run the real main with --laminate.
 import server/scenarios { CommandResult, read_file, run_command }
-import ./main
 import ./picture { Panel, Picture }
-
-const stack_up = "--pitch 0.42 --bundle-width 0.25 --glass 6.1 --resin 3 --width 0.1 --spacing 0.12"
-
-fn with_tool(scene: fn()) { scenarios.run(main.main, autostart: false, scene) }
-
-// An option here overrides the stack-up's.
-fn run(arguments: Str) -> CommandResult { run_command("{stack_up} {arguments}") }
+import ./tool { lost_glass_line, refusal, run, saved_svg, with_tool }
 
 fn summary_of(arguments: Str) -> List<Text> {
   result = run(arguments)
@@ -104,10 +97,9 @@ test "the glass's own constant is accepted, and makes no leg slower than solid g
   with_tool(() => {
     // In this one step, P is over more glass than the cloth's mean, and so is N.
     step = "--wander 0 --seed 9 0,0 0.02,0"
-    words = "--laminate asks for more glass than these bundles hold, so this skew may be too low"
     expect run("--laminate 6.1 {step}") == CommandResult {
       stdout: summary_of("--resin 6.1 {step}").join("\n") + "\n",
-      stderr: "weave-skew: warning: {words}\n",
+      stderr: lost_glass_line,
     }
   })
 }
@@ -123,8 +115,7 @@ test "a constant that no mixture has is refused, and nothing is saved" with scen
       "--boards 2 --laminate 7",
     )
 
-    stderr = "weave-skew: --laminate has to be from --resin to --glass (see --help)\n"
-    expect run("{arguments} 0,0 10,0") == CommandResult { exit_code: 2, stderr }
+    expect run("{arguments} 0,0 10,0") == refusal("--laminate has to be from --resin to --glass")
     expect read_file("skew.svg") is none
   })
 }
@@ -153,7 +144,7 @@ test "the help describes it" with scenarios {
 
 fn svg_of(arguments: Str) -> Text {
   expect run(arguments).exit_code == 0
-  read_file("skew.svg") else panic("there are no plots")
+  saved_svg()
 }
 
 fn inputs_of(picture: Picture) -> List<Text> {

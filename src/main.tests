@@ -1,17 +1,7 @@
 // These tests run the real main on a simulated machine.
 import server/scenarios { CommandResult, read_file, run_command }
 import ./model { Choices, Design, Hundredths }
-
-const stack_up = "--pitch 0.5 --bundle-width 0.3 --glass 6 --resin 3 --width 0.1 --spacing 0.15"
-
-fn with_tool(scene: fn()) { scenarios.run(main, autostart: false, scene) }
-
-// An option here overrides the stack-up's.
-fn run(arguments: Str) -> CommandResult { run_command("{stack_up} {arguments}") }
-
-fn refusal(message: Str) -> CommandResult {
-  CommandResult { exit_code: 2, stderr: "weave-skew: {message} (see --help)\n" }
-}
+import ./tool { refusal, round_board, run_on, saved_svg, with_tool }
 
 // Returns the femtoseconds on the line of the summary that starts with `label`.
 fn printed_time(stdout: Str, label: Str) -> Int {
@@ -22,7 +12,7 @@ fn printed_time(stdout: Str, label: Str) -> Int {
 
 test "each segment starts with a new step, and one material gives no skew" with scenarios {
   with_tool(() => {
-    expect run("--glass 4 --resin 4 --step 2 0,0 3,0 -1,3").stdout.lines() == [
+    expect run_on(round_board, "--glass 4 --resin 4 --step 2 0,0 3,0 -1,3").stdout.lines() == [
       "route    8 mm in 5 steps",
       "P delay  53.370 ps",
       "N delay  53.370 ps",
@@ -34,7 +24,7 @@ test "each segment starts with a new step, and one material gives no skew" with 
 test "the printed skew is the difference of the printed delays" (seed: u64, degrees: i8)
     with scenarios {
   with_tool(() => {
-    stdout = run("--seed {seed} --angle {degrees} 0,0 2,0 3,1").stdout
+    stdout = run_on(round_board, "--seed {seed} --angle {degrees} 0,0 2,0 3,1").stdout
     expect printed_time(stdout, "skew")
       == printed_time(stdout, "P delay") - printed_time(stdout, "N delay")
   })
@@ -60,7 +50,7 @@ fn expect_model_summary(design: Design) {
 
   // Glass is never left out without a warning in both places, and there's none otherwise.
   is_left_out = pieces.any(piece => piece.p.glass_left_out + piece.n.glass_left_out > 0.0)
-  for text in [stderr, read_file("skew.svg") else panic("there are no plots")] {
+  for text in [stderr, saved_svg()] {
     expect text.count("--laminate asks for more glass") == if is_left_out { 1 } else { 0 }
   }
 }
@@ -92,13 +82,13 @@ test "so does README's example, with less glass, more, and more than fits" with 
 
 test "the same options give the same answer, and each option changes it" with scenarios {
   with_tool(() => {
-    usual = run("0,0 5,0")
-    expect run("0,0 5,0 --angle 0 --seed 1 --wander 0.05 --step 0.02") == usual
+    usual = run_on(round_board, "0,0 5,0")
+    expect run_on(round_board, "0,0 5,0 --angle 0 --seed 1 --wander 0.05 --step 0.02") == usual
     for change in [
       "--pitch 0.6", "--bundle-width 0.2", "--glass 5", "--resin 2", "--width 0.2", "--spacing 0.2",
       "--angle 3", "--seed 2", "--wander 0", "--step 0.5",
     ] {
-      changed = run("0,0 5,0 {change}")
+      changed = run_on(round_board, "0,0 5,0 {change}")
       expect changed.exit_code == 0
       expect printed_time(changed.stdout, "skew") != printed_time(usual.stdout, "skew")
     }
@@ -110,28 +100,34 @@ test "an option that's left out has the default that README.md gives" with scena
     // The planes show only in the plots. A second pitch tells a tenth of it from a fixed wander.
     (pitch, wander) = each(("0.5", "0.05"), ("0.42", "0.042"))
     defaults = "--angle 0 --seed 1 --wander {wander} --planes 0.3 --step 0.02 -o given.svg"
-    expect run("0,0 5,0 --pitch {pitch}") == run("0,0 5,0 --pitch {pitch} {defaults}")
-    svg = read_file("skew.svg") else panic("there are no plots")
+    expect run_on(round_board, "0,0 5,0 --pitch {pitch}")
+      == run_on(round_board, "0,0 5,0 --pitch {pitch} {defaults}")
+    svg = saved_svg()
     expect read_file("given.svg") == svg
   })
 }
 
 test "a route that goes nowhere is refused" with scenarios {
   with_tool(() => {
-    expect run(each("", "1,1", "1,1 1,1"))
+    expect run_on(round_board, each("", "1,1", "1,1 1,1"))
       == refusal("the route needs at least two different points")
   })
 }
 
 test "a board that can't be built is refused" with scenarios {
   with_tool(() => {
-    expect run("0,0 1,0 --bundle-width 0.6") == refusal("--bundle-width can't be more than --pitch")
-    expect run("0,0 1,0 --wander 0.6") == refusal("--wander has to be from 0 to --pitch")
-    expect run("0,0 1,0 --wander -0.1") == refusal("--wander has to be from 0 to --pitch")
-    expect run("0,0 1,0 --step 0") == refusal("--step: has to be above 0 and at most 10000 mm")
-    expect run("0,0 1,0 --resin 0.9") == refusal("--resin: has to be from 1 to 1000")
+    expect run_on(round_board, "0,0 1,0 --bundle-width 0.6")
+      == refusal("--bundle-width can't be more than --pitch")
+    expect run_on(round_board, "0,0 1,0 --wander 0.6")
+      == refusal("--wander has to be from 0 to --pitch")
+    expect run_on(round_board, "0,0 1,0 --wander -0.1")
+      == refusal("--wander has to be from 0 to --pitch")
+    expect run_on(round_board, "0,0 1,0 --step 0")
+      == refusal("--step: has to be above 0 and at most 10000 mm")
+    expect run_on(round_board, "0,0 1,0 --resin 0.9")
+      == refusal("--resin: has to be from 1 to 1000")
     for angle in ["nan", "inf", "1e999"] {
-      expect run("0,0 1,0 --angle {angle}")
+      expect run_on(round_board, "0,0 1,0 --angle {angle}")
         == refusal("--angle has to be a number, such as 0.5 or 1e-8")
     }
 
@@ -141,17 +137,18 @@ test "a board that can't be built is refused" with scenarios {
 
 test "the plots go to skew.svg or the named file, and bear the printed skew" with scenarios {
   with_tool(() => {
-    printed = run("0,0 5,0").stdout.lines()[3].trim_prefix("skew").trim()
-    svg = read_file("skew.svg") else panic("there are no plots")
+    printed = run_on(round_board, "0,0 5,0").stdout.lines()[3].trim_prefix("skew").trim()
+    svg = saved_svg()
     expect svg.starts_with("<svg ") and svg.contains("<title>Glass weave skew: {printed}</title>")
-    expect run("0,0 5,0 {each("-o", "--out")} again.svg").exit_code == 0
+    expect run_on(round_board, "0,0 5,0 {each("-o", "--out")} again.svg").exit_code == 0
     expect read_file("again.svg") == svg
   })
 }
 
 test "the planes change the plots but not the skew" with scenarios {
   with_tool(() => {
-    expect run("0,0 5,0 --planes 0.5 -o far.svg") == run("0,0 5,0 -o near.svg")
+    expect run_on(round_board, "0,0 5,0 --planes 0.5 -o far.svg")
+      == run_on(round_board, "0,0 5,0 -o near.svg")
     expect read_file("far.svg") != read_file("near.svg")
   })
 }
@@ -159,13 +156,14 @@ test "the planes change the plots but not the skew" with scenarios {
 test "plots that can't be saved are reported" with scenarios {
   with_tool(() => {
     message = "weave-skew: can't save the plots: \"missing/a.svg\": no such file or folder\n"
-    expect run("0,0 1,0 -o missing/a.svg") == CommandResult { exit_code: 1, stderr: message }
+    expect run_on(round_board, "0,0 1,0 -o missing/a.svg")
+      == CommandResult { exit_code: 1, stderr: message }
   })
 }
 
 test "standard output's names are printed to, even on a disk that has neither" with scenarios {
   with_tool(() => {
-    result = run("0,0 1,0 -o {each("/dev/stdout", "/dev/fd/1")}")
+    result = run_on(round_board, "0,0 1,0 -o {each("/dev/stdout", "/dev/fd/1")}")
     expect result.exit_code == 0 and result.stdout.starts_with("<svg ")
   })
 }
@@ -173,7 +171,7 @@ test "standard output's names are printed to, even on a disk that has neither" w
 test "a save that only fails at the end gives no skew and no warning" with scenarios {
   with_tool(() => {
     scenarios.main_host().edit_disk(disk => { disk.free_bytes = 0 })
-    result = run("--step 1 --laminate 6 {each("", "--budget 0")} 0,0 5,0")
+    result = run_on(round_board, "--step 1 --laminate 6 {each("", "--budget 0")} 0,0 5,0")
     expect result.exit_code == 1 and result.stdout == ""
     expect result.stderr == "weave-skew: can't save the plots: \"skew.svg\": the disk is full\n"
   })
@@ -181,8 +179,8 @@ test "a save that only fails at the end gives no skew and no warning" with scena
 
 test "the picture lists the inputs" with scenarios {
   with_tool(() => {
-    _ = run("0,0 1,0 --planes 0.4 --angle -7.5 --seed 42")
-    svg = read_file("skew.svg") else panic("there are no plots")
+    _ = run_on(round_board, "0,0 1,0 --planes 0.4 --angle -7.5 --seed 42")
+    svg = saved_svg()
     values = svg.lines().filter(line => line.contains("class='value'"))
     expect values.map(line => Text(line.split('>').list()[1].trim_suffix("</text"))) == [
       "0.5 mm", "0.3 mm", "0.05 mm", "6, 3", "0.1 mm", "0.15 mm", "0.4 mm", "-7.5°", "0.02 mm",

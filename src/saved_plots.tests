@@ -1,15 +1,13 @@
 // These tests run the real main, and compare the picture that it saves with the model.
 import vectors { Vec2, vec2 }
-import server/scenarios { read_file, run_command }
-import ./main
+import server/scenarios { run_command }
 import ./model { Choices, Design, Hundredths, Piece, Tenths, Values }
 import ./picture { Column, Curve, Panel, Picture }
-
-fn with_tool(scene: fn()) { scenarios.run(main.main, autostart: false, scene) }
+import ./tool { saved_svg, with_tool }
 
 fn saved_picture(design: Design) -> Picture {
   expect run_command(design.command_line()).exit_code == 0
-  Picture(read_file("skew.svg") else panic("there are no plots"))
+  Picture(saved_svg())
 }
 
 // Part of the route, in nanometers, over which a quantity goes in a straight line.

@@ -1,10 +1,10 @@
 // Compares a study with what a person would work out from a single run of each of its boards.
-import server/scenarios { CommandResult, read_file, run_command }
+import server/scenarios { CommandResult, run_command }
 import ./board { Board }
 import ./laminate { Laminate }
-import ./main
 import ./route { Point, Segment }
 import ./stripline { Stripline }
+import ./tool { saved_svg, with_tool }
 import ./units { Millimeters }
 import ./weave { Cloth, Weave }
 
@@ -191,15 +191,11 @@ fn expect_single_runs_agree(choices: Choices) {
 
   // The picture is the named board's, with more after it. The first line has its height.
   _ = choices.run(worst.arguments)
-  single = saved_lines("skew.svg")
-  expect saved_lines("study.svg")[1..single.size - 1] == single[1..single.size - 1]
-}
-
-fn saved_lines(name: Str) -> List<Text> {
-  (read_file(name) else panic("there's no {name}")).lines().map(line => Text(line))
+  single = saved_svg().lines()
+  expect saved_svg("study.svg").lines()[1..single.size - 1] == single[1..single.size - 1]
 }
 
 test "a study says just what single runs of its boards would" (choices: Choices) with scenarios {
   set_time_limit(120s)
-  scenarios.run(main.main, autostart: false, () => expect_single_runs_agree(choices))
+  with_tool(() => expect_single_runs_agree(choices))
 }

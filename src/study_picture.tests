@@ -1,21 +1,17 @@
 // These tests run studies through the real main, and read the picture that it saves.
-import server/scenarios { read_file, run_command }
-import ./main
+import server/scenarios
 import ./picture { Panel, Picture, Shape, Tick }
-
-const stack_up = "--pitch 0.42 --bundle-width 0.25 --glass 6.1 --resin 3 --width 0.1 --spacing 0.12"
-
-fn with_tool(scene: fn()) { scenarios.run(main.main, autostart: false, scene) }
+import ./tool { run, saved_svg, with_tool }
 
 // `lines` are the summary's.
 data Run { lines: List<Text>, picture: Picture }
 
 // Runs a study, and expects each text to be on the page and clear of the others.
-fn run(arguments: Str) -> Run {
-  result = run_command("{stack_up} {arguments}")
+fn run_study(arguments: Str) -> Run {
+  result = run(arguments)
   expect result.exit_code == if result.stdout.ends_with("missed\n") { 3 } else { 0 }
 
-  picture = Picture(read_file("skew.svg") else panic("there are no plots"))
+  picture = Picture(saved_svg())
   picture.expect_texts_apart()
   for text in picture.texts() {
     (low, high) = text.text_box()
@@ -40,16 +36,17 @@ test "the picture gives the chosen angle, the boards, the tolerance and any verd
   with_tool(() => {
     study = "--wander 0 --boards 7 --angles -0.5:2:1 --tolerance 0.5 0,0 50,0"
     facts: List<Text> = ["Chosen angle: 1.5°", "Boards per angle: 7", "Tolerance: ±0.5°"]
-    expect run(study).facts() == facts
-    expect run("{study} --budget 3").facts() == facts + ["Budget: 3.000 ps, missed"]
-    expect run("{study} --budget 5").facts() == facts + ["Budget: 5.000 ps, met"]
+    expect run_study(study).facts() == facts
+    expect run_study("{study} --budget 3").facts() == facts + ["Budget: 3.000 ps, missed"]
+    expect run_study("{study} --budget 5").facts() == facts + ["Budget: 5.000 ps, met"]
   })
 }
 
 test "the longest facts fit, beside the warning" with scenarios {
   with_tool(() => {
     degrees = "--angle -359.999999 --tolerance 359.999999"
-    expect run("{degrees} --boards 10000 --budget 9223372036854775.807 --step 1 0,0 1,0").facts()
+    expect run_study("{degrees} --boards 10000 --budget 9223372036854775.807 --step 1 0,0 1,0")
+        .facts()
       == [
         "Chosen angle: -359.999999°",
         "Boards per angle: 10,000",
@@ -95,7 +92,7 @@ fn number_in(line: Str, word: Int) -> F64 {
 
 // Expects the chart to show, by its legend and axes, what the summary says.
 fn expect_chart(arguments: Str) -> Panel {
-  Run { lines, picture } = run(arguments)
+  Run { lines, picture } = run_study(arguments)
   panel = picture.panel(chart_heading)
   frame = panel.one("frame")
   expect picture.panel("Inputs").shapes.all(input => input.number("y") < frame.number("y"))
@@ -188,7 +185,7 @@ test "the chart shows any sweep" (start: Start, digits: Digits, gaps: Gaps, budg
 
 test "one angle has no chart" with scenarios {
   with_tool(() => {
-    picture = run("--boards 3 --angles 1:1.5:1 0,0 1,0").picture
+    picture = run_study("--boards 3 --angles 1:1.5:1 0,0 1,0").picture
     expect picture.panels.all(panel => panel.heading.text() != chart_heading)
   })
 }

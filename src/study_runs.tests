@@ -1,24 +1,9 @@
 // These tests run studies through the real main.
-import server/scenarios { CommandResult, read_file, run_command }
-import ./main
-
-const stack_up = "--pitch 0.42 --bundle-width 0.25 --glass 6.1 --resin 3 --width 0.1 --spacing 0.12"
-
-const warning_line =
-  "weave-skew: warning: --step is more than a tenth of --pitch, so this skew may be far off\n"
-
-fn with_tool(scene: fn()) { scenarios.run(main.main, autostart: false, scene) }
-
-// An option here overrides the stack-up's.
-fn run(arguments: Str) -> CommandResult { run_command("{stack_up} {arguments}") }
-
-fn printed(lines: [Str], exit_code: u8 = 0) -> CommandResult {
-  CommandResult { exit_code, stdout: lines.join("\n") + "\n" }
-}
+import server/scenarios { CommandResult, read_file }
+import ./tool { coarse_step_line, printed, refusal, run, with_tool }
 
 fn expect_refusal(arguments: Str, message: Str) {
-  expect run("{arguments} -o refused.svg 0,0 10,0")
-    == CommandResult { exit_code: 2, stderr: "weave-skew: {message} (see --help)\n" }
+  expect run("{arguments} -o refused.svg 0,0 10,0") == refusal(message)
   expect read_file("refused.svg") is none
 }
 
@@ -228,11 +213,11 @@ test "a coarse study warns once, and a femtosecond over the budget misses it" wi
       ],
       exit_code: 3,
     )
-    expect run("{lone} --budget 2.505") == CommandResult { ..missed, stderr: warning_line }
+    expect run("{lone} --budget 2.505") == CommandResult { ..missed, stderr: coarse_step_line }
     expect read_file("skew.svg") is not none
     expect run("{lone} --budget 3.871").exit_code == 3
     expect run("{lone} --budget 3.872").exit_code == 0
-    expect run("--step 1 --boards 3 --angles 0:2:1 0,0 5,0").stderr == warning_line
+    expect run("--step 1 --boards 3 --angles 0:2:1 0,0 5,0").stderr == coarse_step_line
   })
 }
 

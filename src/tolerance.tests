@@ -1,17 +1,6 @@
 // These tests run studies with --tolerance through the real main.
-import server/scenarios { CommandResult, run_command }
-import ./main
-
-const stack_up = "--pitch 0.42 --bundle-width 0.25 --glass 6.1 --resin 3 --width 0.1 --spacing 0.12"
-
-fn with_tool(scene: fn()) { scenarios.run(main.main, autostart: false, scene) }
-
-// An option here overrides the stack-up's.
-fn run(arguments: Str) -> CommandResult { run_command("{stack_up} {arguments}") }
-
-fn printed(lines: [Str], exit_code: u8 = 0) -> CommandResult {
-  CommandResult { exit_code, stdout: lines.join("\n") + "\n" }
-}
+import server/scenarios { run_command }
+import ./tool { printed, run, with_tool }
 
 test "a bad angle can't hide between two boards" with scenarios {
   set_time_limit(120s)
