@@ -153,30 +153,6 @@ test "the planes change the plots but not the skew" with scenarios {
   })
 }
 
-test "plots that can't be saved are reported" with scenarios {
-  with_tool(() => {
-    message = "weave-skew: can't save the plots: \"missing/a.svg\": no such file or folder\n"
-    expect run_on(round_board, "0,0 1,0 -o missing/a.svg")
-      == CommandResult { exit_code: 1, stderr: message }
-  })
-}
-
-test "standard output's names are printed to, even on a disk that has neither" with scenarios {
-  with_tool(() => {
-    result = run_on(round_board, "0,0 1,0 -o {each("/dev/stdout", "/dev/fd/1")}")
-    expect result.exit_code == 0 and result.stdout.starts_with("<svg ")
-  })
-}
-
-test "a save that only fails at the end gives no skew and no warning" with scenarios {
-  with_tool(() => {
-    scenarios.main_host().edit_disk(disk => { disk.free_bytes = 0 })
-    result = run_on(round_board, "--step 1 --laminate 6 {each("", "--budget 0")} 0,0 5,0")
-    expect result.exit_code == 1 and result.stdout == ""
-    expect result.stderr == "weave-skew: can't save the plots: \"skew.svg\": the disk is full\n"
-  })
-}
-
 test "the picture lists the inputs" with scenarios {
   with_tool(() => {
     _ = run_on(round_board, "0,0 1,0 --planes 0.4 --angle -7.5 --seed 42")

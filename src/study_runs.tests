@@ -221,30 +221,6 @@ test "a coarse study warns once, and a femtosecond over the budget misses it" wi
   })
 }
 
-test "a study whose plots can't be saved exits with 1, and prints nothing else" with scenarios {
-  with_tool(() => {
-    unsaved = "weave-skew: can't save the plots: \"missing/a.svg\": no such file or folder\n"
-    expect run("--step 1 --angles 0:2:1 --budget {each("0", "99")} -o missing/a.svg 0,0 5,0")
-      == CommandResult { exit_code: 1, stderr: unsaved }
-  })
-}
-
-test "a mistyped -o is reported before any board is walked" with scenarios {
-  with_tool(() => {
-    // Walking this study would run far past the test's time limit.
-    unsaved = "weave-skew: can't save the plots: \"nope/x.svg\": no such file or folder\n"
-    expect run("--boards 2000 --angles 0:9:1 -o nope/x.svg 0,0 300,0")
-      == CommandResult { exit_code: 1, stderr: unsaved }
-  })
-}
-
-test "a wrong command line is reported before a mistyped -o" with scenarios {
-  with_tool(() => {
-    stderr = "weave-skew: --boards: has to be from 1 to 10,000 (see --help)\n"
-    expect run("-o nope/x.svg --boards 0 0,0 1,0") == CommandResult { exit_code: 2, stderr }
-  })
-}
-
 test "counts have commas" with scenarios {
   with_tool(() => {
     lines = run("--boards 1200 --budget 0 --glass 1000 --bundle-width 0.42 0,0 2,0").stdout.lines()

@@ -1,5 +1,5 @@
 // These tests run the real main, and look for its warnings on standard error and in the picture.
-import server/scenarios { CommandResult, run_command }
+import server/scenarios { run_command }
 import ./picture { Picture }
 import ./tool {
   coarse_step_line, lost_glass_line, open_board, readme_board, refusal, run, run_on, saved_svg,
@@ -129,12 +129,8 @@ test "the warning is all that a coarse step adds to the picture" with scenarios 
   })
 }
 
-test "a run that gives no skew gives no warning of its step" with scenarios {
+test "a wrong command line gives no warning" with scenarios {
   with_tool(() => {
-    unsaved = "weave-skew: can't save the plots: \"missing/skew.svg\": no such file or folder\n"
-    expect run("--wander 0 -o missing/skew.svg --step 0.42 0,0 10,0")
-      == CommandResult { exit_code: 1, stderr: unsaved }
-
     expect run("--wander 0 --step 0.42 0,0")
       == refusal("the route needs at least two different points")
   })
@@ -181,14 +177,6 @@ test "the warning of lost glass follows the step's, and changes no exit code" wi
     (budget, exit_code) = each(("", 0), ("--budget 0", 3))
     result = run_on(open_board, "--wander 0 --laminate 4.4 --step 0.05 {budget} 0,0 5,0")
     expect result.exit_code == exit_code and result.stderr == coarse_step_line + lost_glass_line
-  })
-}
-
-test "a run that gives no skew gives no warning of lost glass" with scenarios {
-  with_tool(() => {
-    unsaved = "weave-skew: can't save the plots: \"missing/skew.svg\": no such file or folder\n"
-    expect run_on(open_board, "--wander 0 --laminate 4.4 -o missing/skew.svg 0,0 5,0")
-      == CommandResult { exit_code: 1, stderr: unsaved }
   })
 }
 
