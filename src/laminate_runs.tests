@@ -147,16 +147,6 @@ fn svg_of(arguments: Str) -> Text {
   saved_svg()
 }
 
-fn inputs_of(picture: Picture) -> List<Text> {
-  panel = picture.panel("Inputs")
-  names = panel.all("note")
-  List.filled_by(names.size, at => {
-    value = panel.all("value")[at]
-    expect value.number("y") == names[at].number("y") and value.text_box().1.y < picture.size.y
-    "{names[at].text()}: {value.text()}"
-  })
-}
-
 test "the picture lists it after the glass and resin, and no text covers another" with scenarios {
   with_tool(() => {
     // A chart of angles lies just under the list, and its legend is longest with this budget.
@@ -167,9 +157,9 @@ test "the picture lists it after the glass and resin, and no text covers another
     picture.expect_texts_apart()
 
     // A study's choice of angle can change with the laminate.
-    var rows = inputs_of(Picture(svg_of(arguments))).filter(row => not row.starts_with("Angle"))
+    var rows = Picture(svg_of(arguments)).rows("Inputs").filter(row => not row.starts_with("Angle"))
     rows.insert(4, "Laminate: {value}")
-    expect inputs_of(picture).filter(row => not row.starts_with("Angle")) == rows
+    expect picture.rows("Inputs").filter(row => not row.starts_with("Angle")) == rows
   })
 }
 

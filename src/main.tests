@@ -1,6 +1,7 @@
 // These tests run the real main on a simulated machine.
 import server/scenarios { CommandResult, read_file, run_command }
 import ./model { Choices, Design, Hundredths }
+import ./picture { Picture }
 import ./tool { refusal, round_board, run_on, saved_svg, with_tool }
 
 // Returns the femtoseconds on the line of the summary that starts with `label`.
@@ -156,11 +157,21 @@ test "the planes change the plots but not the skew" with scenarios {
 test "the picture lists the inputs" with scenarios {
   with_tool(() => {
     _ = run_on(round_board, "0,0 1,0 --planes 0.4 --angle -7.5 --seed 42")
-    svg = saved_svg()
-    values = svg.lines().filter(line => line.contains("class='value'"))
-    expect values.map(line => Text(line.split('>').list()[1].trim_suffix("</text"))) == [
-      "0.5 mm", "0.3 mm", "0.05 mm", "6, 3", "0.1 mm", "0.15 mm", "0.4 mm", "-7.5°", "0.02 mm",
-      "42",
+    picture = Picture(saved_svg())
+    expect picture.rows("Inputs") == [
+      "Weave pitch: 0.5 mm",
+      "Bundle width: 0.3 mm",
+      "Wander: 0.05 mm",
+      "Glass, resin: 6, 3",
+      "Trace width: 0.1 mm",
+      "Trace spacing: 0.15 mm",
+      "Between planes: 0.4 mm",
+      "Angle: -7.5°",
+      "Step: 0.02 mm",
+      "Seed: 42",
     ]
+
+    // A single run has no other list.
+    expect picture.texts().count(text => text.kind == "value") == 10
   })
 }

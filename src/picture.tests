@@ -71,6 +71,25 @@ pub fn Picture.panel(self, heading: Str) -> Panel {
   @panels.first_where(panel => panel.heading.text() == heading) else panic("there's no {heading}")
 }
 
+// Reads the list under this heading, as "name: value". It expects each value to be beside its name,
+// and the rows to run down the page without leaving it.
+pub fn Picture.rows(self, heading: Str) -> List<Text> {
+  panel = @panel(heading)
+  (names, values) = (panel.all("note"), panel.all("value"))
+  expect values.size == names.size
+
+  var rows = List<Text>(), above = panel.heading.number("y")
+  for at, name in names {
+    value = values[at]
+    expect value.number("y") == name.number("y") and value.number("x") > name.number("x")
+    expect above + 13.0 < name.number("y") and value.text_box().1.y < @size.y
+    above = name.number("y")
+    rows.push("{name.text()}: {value.text()}")
+  }
+
+  rows
+}
+
 // Expects no text to cover another. One box may rest on another, as a plot's lowest label does on
 // its leftmost when a tick lies on the bottom of its frame.
 pub fn Picture.expect_texts_apart(self) {

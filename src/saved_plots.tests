@@ -262,17 +262,7 @@ test "the legend reads from left to right, and each input is beside its name" wi
     expect lefts.size == 7 and lefts[0] > 0.0
     for at in 1..lefts.size { expect lefts[at] > lefts[at - 1] + 5.0 }
 
-    inputs = picture.panel("Inputs")
-    var rows = List<Text>(), above = inputs.heading.number("y")
-    for at, name in inputs.all("note") {
-      value = inputs.all("value")[at]
-      expect above + 13.0 < name.number("y") < picture.size.y
-      expect value.number("y") == name.number("y") and value.number("x") > name.number("x")
-      above = name.number("y")
-      rows.push("{name.text()}: {value.text()}")
-    }
-
-    expect rows == [
+    expect picture.rows("Inputs") == [
       "Weave pitch: 0.42 mm",
       "Bundle width: 0.25 mm",
       "Wander: 0.042 mm",

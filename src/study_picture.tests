@@ -21,14 +21,8 @@ fn run_study(arguments: Str) -> Run {
   Run { lines: result.stdout.lines().map(line => Text(line)), picture }
 }
 
-fn Run.facts(self) -> List<Text> {
-  panel = @picture.panel("The worst board at the chosen angle")
-  names = panel.all("note")
-  List.filled_by(names.size, at => {
-    value = panel.all("value")[at]
-    expect value.number("y") == names[at].number("y")
-    "{names[at].text()}: {value.text()}"
-  })
+fn facts_of(arguments: Str) -> List<Text> {
+  run_study(arguments).picture.rows("The worst board at the chosen angle")
 }
 
 test "the picture gives the chosen angle, the boards, the tolerance and any verdict"
@@ -36,23 +30,21 @@ test "the picture gives the chosen angle, the boards, the tolerance and any verd
   with_tool(() => {
     study = "--wander 0 --boards 7 --angles -0.5:2:1 --tolerance 0.5 0,0 50,0"
     facts: List<Text> = ["Chosen angle: 1.5°", "Boards per angle: 7", "Tolerance: ±0.5°"]
-    expect run_study(study).facts() == facts
-    expect run_study("{study} --budget 3").facts() == facts + ["Budget: 3.000 ps, missed"]
-    expect run_study("{study} --budget 5").facts() == facts + ["Budget: 5.000 ps, met"]
+    expect facts_of(study) == facts
+    expect facts_of("{study} --budget 3") == facts + ["Budget: 3.000 ps, missed"]
+    expect facts_of("{study} --budget 5") == facts + ["Budget: 5.000 ps, met"]
   })
 }
 
 test "the longest facts fit, beside the warning" with scenarios {
   with_tool(() => {
     degrees = "--angle -359.999999 --tolerance 359.999999"
-    expect run_study("{degrees} --boards 10000 --budget 9223372036854775.807 --step 1 0,0 1,0")
-        .facts()
-      == [
-        "Chosen angle: -359.999999°",
-        "Boards per angle: 10,000",
-        "Tolerance: ±359.999999°",
-        "Budget: 9223372036854775.807 ps, met",
-      ]
+    expect facts_of("{degrees} --boards 10000 --budget 9223372036854775.807 --step 1 0,0 1,0") == [
+      "Chosen angle: -359.999999°",
+      "Boards per angle: 10,000",
+      "Tolerance: ±359.999999°",
+      "Budget: 9223372036854775.807 ps, met",
+    ]
   })
 }
 
