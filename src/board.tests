@@ -1,22 +1,8 @@
 import vectors { vec2 }
 import ./route { Point }
+import ./sample_board { board_of, straight, wandering }
 import ./units { Millimeters }
-import ./weave { Cloth, Thread }
-
-const straight = Cloth { pitch: 0.5, bundle_width: 0.3, wander: 0 }
-const wandering = Cloth { ..straight, wander: 0.05 }
-
-// The legs are half a pitch apart, which is the worst case.
-fn board_of(cloth: Cloth, seed: u64, points: [Point]) -> Board {
-  Board {
-    weave: Weave(cloth, seed),
-    laminate: Laminate { glass: 6, resin: 3 },
-    line: Stripline { width: 0.1, spacing: 0.15, planes: 0.3 },
-    route: route.segments(points),
-    angle: 0.0,
-    step: 0.02,
-  }
-}
+import ./weave { Thread }
 
 fn Board.skew(self) -> Femtoseconds {
   @walk(_ => {}).skew

@@ -1,5 +1,5 @@
-import ./laminate { Laminate }
 import ./route { Point }
+import ./sample_board { board_of, straight }
 import ./stripline { Stripline }
 import ./units { Millimeters }
 import ./weave { Cloth }
@@ -7,28 +7,18 @@ import ./weave { Cloth }
 const frame = Frame { left: 0.0, top: 0.0, width: 400.0, height: 200.0 }
 
 // The route goes 0.1 mm to the right and then `rise` upward.
-fn board_of(seed: u64, rise: Millimeters) -> Board {
-  Board {
-    weave: Weave(Cloth { pitch: 0.5, bundle_width: 0.3, wander: 0.1 }, seed),
-    laminate: Laminate { glass: 6, resin: 3 },
-    line: Stripline { width: 0.1, spacing: 0.15, planes: 0.3 },
-    route: route.segments([
-      Point { x: 0, y: 0 },
-      Point { x: 0.1, y: 0 },
-      Point { x: 0.1, y: rise },
-    ]),
-    angle: 7.0,
-    step: 0.1,
-  }
+fn bent_board(seed: u64, rise: Millimeters) -> Board {
+  points = [Point { x: 0, y: 0 }, Point { x: 0.1, y: 0 }, Point { x: 0.1, y: rise }]
+  board_of(Cloth { ..straight, wander: 0.1 }, seed, points, angle: 7.0, step: 0.1)
 }
 
 test "it shows the middle of the longest segment, or all of a short one" {
-  expect CloseUp(board_of(1, 10)).stretch == Stretch { from: 3_100_000, to: 7_100_000 }
-  expect CloseUp(board_of(1, 1)).stretch == Stretch { from: 100_000, to: 1_100_000 }
+  expect CloseUp(bent_board(1, 10)).stretch == Stretch { from: 3_100_000, to: 7_100_000 }
+  expect CloseUp(bent_board(1, 1)).stretch == Stretch { from: 100_000, to: 1_100_000 }
 }
 
 test "the pair is drawn to scale, with P above N" {
-  board = board_of(1, 10)
+  board = bent_board(1, 10)
   svg = CloseUp(board).draw(board, frame).into_text().replace("-0.0,", "0.0,")
   expect svg.contains("class='trace p' stroke-width='10.0' points='0.0,87.5 400.0,87.5'")
   expect svg.contains("class='trace n' stroke-width='10.0' points='0.0,112.5 400.0,112.5'")
@@ -59,7 +49,7 @@ fn distance_to_bundle(svg: Str, point: Vec2<F64>) -> F64 {
 
 test "the walk finds glass just where the picture shows it" {
   board = Board {
-    ..board_of(u64(each(0..3)), 10),
+    ..bent_board(u64(each(0..3)), 10),
     line: Stripline { width: 0.001, spacing: 0.249, planes: 0.3 },
   }
 
@@ -77,8 +67,8 @@ test "the walk finds glass just where the picture shows it" {
 
 test "the cloth is drawn out to the frame's corners" {
   board = Board {
-    ..board_of(0, 10),
-    weave: Weave(Cloth { pitch: 0.5, bundle_width: 0.3, wander: 0 }, u64(each(0..4))),
+    ..bent_board(0, 10),
+    weave: Weave(straight, u64(each(0..4))),
     angle: each(7.0, 27.0, 63.0),
   }
 

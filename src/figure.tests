@@ -1,22 +1,14 @@
-import ./laminate { Laminate }
 import ./route { Point }
-import ./stripline { Stripline }
-import ./weave { Cloth, Weave }
+import ./sample_board { board_of, wandering }
 
-fn sample_board(seed: u64) -> Board {
-  Board {
-    weave: Weave(Cloth { pitch: 0.5, bundle_width: 0.3, wander: 0.05 }, seed),
-    laminate: Laminate { glass: 6, resin: 3 },
-    line: Stripline { width: 0.1, spacing: 0.15, planes: 0.3 },
-    route: route.segments([Point { x: 0, y: 0 }, Point { x: 6, y: 0 }, Point { x: 6, y: 1.2 }]),
-    angle: 2.0,
-    step: 0.01,
-  }
+fn bent_board(seed: u64) -> Board {
+  points = [Point { x: 0, y: 0 }, Point { x: 6, y: 0 }, Point { x: 6, y: 1.2 }]
+  board_of(wandering, seed, points, angle: 2.0, step: 0.01)
 }
 
 test "each plot shows its own quantity for its own leg" {
   // This route has one step for each column.
-  board = sample_board(u64(each(0..3)))
+  board = bent_board(u64(each(0..3)))
   var figure = Figure(board), steps = List<Step>()
   totals = board.walk(step => {
     figure.add(step)
@@ -40,7 +32,7 @@ test "each plot shows its own quantity for its own leg" {
 }
 
 test "the close-up's plots hold just the steps in its picture" {
-  board = sample_board(u64(each(0..3)))
+  board = bent_board(u64(each(0..3)))
   var figure = Figure(board), shown = List<F64>()
   _ = board.walk(step => {
     figure.add(step)

@@ -1,19 +1,8 @@
-import ./laminate { Laminate }
 import ./route { Point }
-import ./stripline { Stripline }
+import ./sample_board { board_of, straight }
 import ./units { Millimeters }
-import ./weave { Cloth, Weave }
 
-fn board_of(points: [Point]) -> Board {
-  Board {
-    weave: Weave(Cloth { pitch: 0.5, bundle_width: 0.3, wander: 0 }, 1),
-    laminate: Laminate { glass: 6, resin: 3 },
-    line: Stripline { width: 0.1, spacing: 0.15, planes: 0.3 },
-    route: route.segments(points),
-    angle: 10.0,
-    step: 0.1,
-  }
-}
+fn turned_board(points: [Point]) -> Board { board_of(straight, 1, points, angle: 10.0, step: 0.1) }
 
 test "the route fills the frame with y upward, and its corners bear their distances" {
   points = [
@@ -24,7 +13,7 @@ test "the route fills the frame with y upward, and its corners bear their distan
   ]
 
   frame = Frame { left: 0.0, top: 0.0, width: 400.0, height: 164.0 }
-  svg = draw(board_of(points), Stretch { from: 24_000_000, to: 26_000_000 }, frame).into_text()
+  svg = draw(turned_board(points), Stretch { from: 24_000_000, to: 26_000_000 }, frame).into_text()
   expect svg.contains("points='100.0,132.0 300.0,132.0 300.0,42.0 300.0,32.0'")
   expect svg.contains("class='ring' cx='300.0' cy='82.0'")
   expect svg.contains("rotate(10)")
@@ -44,7 +33,7 @@ test "the labels along a serpentine's side stay apart" {
   }
 
   frame = Frame { left: 0.0, top: 0.0, width: 400.0, height: 164.0 }
-  svg = draw(board_of(points), Stretch { from: 0, to: 8_000_000 }, frame).into_text()
+  svg = draw(turned_board(points), Stretch { from: 0, to: 8_000_000 }, frame).into_text()
   top_row = svg.lines().filter(line => line.contains("y='23.0'"))
   lefts = top_row.map(line => line.split('\'').list()[3].to_float() else panic("x is a number"))
   expect lefts.size >= 4
