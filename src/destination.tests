@@ -1,6 +1,6 @@
 // These tests run the real main with plots that can't be saved, which either the early look or the
 // save itself finds out. test/out_paths.sh tries many more paths, on a real disk.
-import server/scenarios { CommandResult }
+import server/scenarios { CommandResult, read_file, write_file }
 import ./tool { open_board, readme_board, refusal, round_board, run, run_on, with_tool }
 
 // Returns a board and the other arguments. If their plots were saved, these runs would give no
@@ -39,10 +39,22 @@ test "the early look comes before any board is walked" with scenarios {
   })
 }
 
+test "the early look refuses a folder, and leaves it alone" with scenarios {
+  with_tool(() => {
+    write_file("plots/keep.txt", "keep\n")
+    expect run("--wander 0 --boards 2000 --angles 0:9:1 0,0 300,0 -o plots")
+      == unsaved("plots", "it's a folder")
+    expect read_file("plots/keep.txt") == "keep\n" and read_file("skew.svg") is none
+  })
+}
+
 test "a wrong command line is reported before the early look" with scenarios {
   with_tool(() => {
     expect run("-o nope/x.svg --boards 0 0,0 1,0")
       == refusal("--boards: has to be from 1 to 10,000")
+    expect run("--bundle-width 0.420001 --wander 0 0,0 10,0 -o nope/x.svg")
+      == refusal("--bundle-width can't be more than --pitch")
+    expect read_file("nope/x.svg") is none and read_file("skew.svg") is none
   })
 }
 

@@ -2,7 +2,7 @@
 import server/scenarios { CommandResult, read_file, run_command }
 import ./model { Choices, Design, Hundredths }
 import ./picture { Picture }
-import ./tool { refusal, round_board, run_on, saved_svg, with_tool }
+import ./tool { printed, readme_board, refusal, round_board, run, run_on, saved_svg, with_tool }
 
 // Returns the femtoseconds on the line of the summary that starts with `label`.
 fn printed_time(stdout: Str, label: Str) -> Int {
@@ -108,10 +108,35 @@ test "an option that's left out has the default that README.md gives" with scena
   })
 }
 
+test "an option's last value counts, and a route can repeat a point or turn back" with scenarios {
+  with_tool(() => {
+    options = "--seed 9 --angle 30 {readme_board} --wander 0 --seed 5 --angle -2"
+    expect run_command("{options} -10,-3 -10,-3 15,-3 5,-3 5,4.5") == printed([
+      "route    42.5 mm in 2,125 steps",
+      "P delay  290.469 ps",
+      "N delay  289.604 ps",
+      "skew     0.865 ps (P arrives later)",
+    ])
+  })
+}
+
+test "a single run's angle can pass a whole turn, with any number of places" with scenarios {
+  with_tool(() => {
+    expect run("--wander 0 --angle 450.1234567 --planes 0.5 0,0 25,0") == printed([
+      "route    25 mm in 1,250 steps",
+      "P delay  183.906 ps",
+      "N delay  159.306 ps",
+      "skew     24.600 ps (P arrives later)",
+    ])
+  })
+}
+
 test "a route that goes nowhere is refused" with scenarios {
   with_tool(() => {
     expect run_on(round_board, each("", "1,1", "1,1 1,1"))
       == refusal("the route needs at least two different points")
+    expect run("--wander 0 3,4 3,4") == refusal("the route needs at least two different points")
+    expect read_file("skew.svg") is none
   })
 }
 
@@ -138,9 +163,9 @@ test "a board that can't be built is refused" with scenarios {
 
 test "the plots go to skew.svg or the named file, and bear the printed skew" with scenarios {
   with_tool(() => {
-    printed = run_on(round_board, "0,0 5,0").stdout.lines()[3].trim_prefix("skew").trim()
+    skew = run_on(round_board, "0,0 5,0").stdout.lines()[3].trim_prefix("skew").trim()
     svg = saved_svg()
-    expect svg.starts_with("<svg ") and svg.contains("<title>Glass weave skew: {printed}</title>")
+    expect svg.starts_with("<svg ") and svg.contains("<title>Glass weave skew: {skew}</title>")
     expect run_on(round_board, "0,0 5,0 {each("-o", "--out")} again.svg").exit_code == 0
     expect read_file("again.svg") == svg
   })

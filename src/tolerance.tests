@@ -104,3 +104,19 @@ test "the help says where a board is tried" with scenarios {
     }
   })
 }
+
+test "angles aren't wrapped, but line up with the weave after a whole turn" with scenarios {
+  with_tool(() => {
+    study = "--boards 3 --angles -358:360:359 --tolerance 1.5 --seed 4"
+    expect run("--wander 0 {study} 0,0 30,0") == printed([
+      "angle -358: worst 5.292 ps, median 1.290 ps",
+      "angle 1: worst 35.551 ps, median 35.291 ps",
+      "angle 360: worst 35.551 ps, median 35.291 ps",
+      "chosen   angle -358, whose worst board is --angle -359.5 --seed 4",
+      "route    30 mm in 1,500 steps",
+      "P delay  202.029 ps",
+      "N delay  207.321 ps",
+      "skew     -5.292 ps (N arrives later)",
+    ])
+  })
+}

@@ -2,8 +2,8 @@
 import server/scenarios { run_command }
 import ./picture { Picture }
 import ./tool {
-  coarse_step_line, lost_glass_line, open_board, readme_board, refusal, run, run_on, saved_svg,
-  with_tool,
+  coarse_step_line, lost_glass_line, open_board, printed, readme_board, refusal, run, run_on,
+  saved_svg, with_tool,
 }
 import ./units { Millimeters }
 
@@ -195,5 +195,43 @@ test "the picture's warnings are under its title, in order, and cover no text" w
     expect warnings.size == count and warnings[count - 1].text() == lost_glass.in_picture
     heights = ([title] + warnings + [picture.panels[1].heading]).map(text => text.number("y"))
     expect title.text_box().0.y > 0.0 and heights.is_sorted()
+  })
+}
+
+test "a study can give both warnings, and miss its budget" with scenarios {
+  with_tool(() => {
+    study = "--boards 4 --angles 1:3:1 --tolerance 0.25 --budget 2"
+    expect run_on(open_board, "--wander 0 --laminate 4.4 --step 0.05 {study} 0,0 40,0") == printed(
+      [
+        "angle 1: worst 11.308 ps, median 8.406 ps, 4 of 4 over budget",
+        "angle 2: worst 4.867 ps, median 2.087 ps, 2 of 4 over budget",
+        "angle 3: worst 3.774 ps, median 3.020 ps, 3 of 4 over budget",
+        "chosen   angle 3, whose worst board is --angle 3 --seed 2",
+        "route    40 mm in 800 steps",
+        "P delay  272.263 ps",
+        "N delay  276.037 ps",
+        "skew     -3.774 ps (N arrives later)",
+        "budget   2.000 ps, missed",
+      ],
+      exit_code: 3,
+      stderr: coarse_step_line + lost_glass_line,
+    )
+  })
+}
+
+test "a study warns of lost glass only for the try that it names" with scenarios {
+  with_tool(() => {
+    design = "--spacing 0.05 --wander 0 --laminate 4.4 0,0 20,0"
+    expect run("{design} --seed 2").stderr == lost_glass_line
+    expect run("{design} --boards 2") == printed([
+      "angle 0: worst 22.366 ps, median 22.366 ps",
+      "chosen   angle 0, whose worst board is --angle 0 --seed 1",
+      "route    20 mm in 1,000 steps",
+      "P delay  127.860 ps",
+      "N delay  150.226 ps",
+      "skew     -22.366 ps (N arrives later)",
+    ])
+
+    expect not saved_svg().contains("warning")
   })
 }
