@@ -18,7 +18,7 @@ data AngleChart { frame: Frame, angles: Axis, sizes: LogAxis }
 
 pub fn draw(study: Study, frame: Frame) -> Html {
   outcomes = study.outcomes
-  worsts = outcomes.map(each => (each.angle, each.worst))
+  worsts = outcomes.map(each => (each.angle, each.worst.size))
   medians = outcomes.map(each => (each.angle, each.median))
   var sizes = (worsts + medians).map(((_, size)) => size)
   if study.plan.budget is some(budget) { sizes.push(budget.units) }

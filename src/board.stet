@@ -5,7 +5,7 @@ import ./laminate { Dk, Laminate }
 import ./route { Place, Segment, Span, places, places_in, places_start }
 import ./stripline { Stripline }
 import ./totals { LegTiming, Timing, Totals }
-import ./units { Femtoseconds, Length, Nanometers }
+import ./units { Degrees, Femtoseconds, Length, Nanometers }
 import ./weave { Share, Weave }
 
 // `angle` is in degrees, counterclockwise from the warp to the route's x axis.
@@ -16,6 +16,13 @@ pub data Board {
   route: List<Segment>,
   angle: F64,
   step: Length,
+}
+
+// Returns the same design at this angle, on this seed's cloth.
+pub fn Board.laid_at(self, angle: Degrees, seed: u64) -> Board {
+  // This is the float that a single run reads from the angle's text.
+  degrees = F64.from_decimal(angle.units, -6)
+  Board { ..self, weave: Weave(@weave.cloth, seed), angle: degrees }
 }
 
 // A coarse step can keep landing on the same part of the weave, so its skew may be far off.

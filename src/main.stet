@@ -25,7 +25,7 @@ spec fn is_summary_due(text: Str) -> Bool {
         any Study.new(design, tried) returned found {
           identical(design, asked.board())
             and identical(tried, plan)
-            and identical(walked, found.chosen.worst_board.board(design))
+            and identical(walked, found.chosen.worst.board(design))
             and text == summary.study_text(found, summed)
         }
       } else {
@@ -156,7 +156,7 @@ fn main() -> u8 {
 
   design = given.board()
   studied = given.plan().map(plan => Study(design, plan))
-  board = if studied is some(found) { found.chosen.worst_board.board(design) } else { design }
+  board = if studied is some(found) { found.chosen.worst.board(design) } else { design }
   var plots = Figure(board)
   totals = plot_walk(board, edit plots)
 

@@ -3,11 +3,11 @@ import cli
 import ./board { Board }
 import ./direction { main_directions }
 import ./laminate { Dk, Laminate, is_mixture }
-import ./plan { BoardCount, Budget, Plan, Sample, Tolerance, has_seeds }
+import ./plan { BoardCount, Budget, Plan, Tolerance, has_seeds }
 import ./route { Point }
 import ./stripline { Stripline }
 import ./sweep { Sweep }
-import ./units { Angle, Length, Millimeters }
+import ./units { Angle, Degrees, Length, Millimeters }
 import ./weave { Cloth, Weave }
 
 // A single run takes any number of degrees. A study needs `exact`, which is none if the number has
@@ -119,10 +119,15 @@ pub fn Options.plan(self) -> Plan? {
 }
 
 // A study's board is the one that a single run lays, given that board's angle and seed.
-pub proof fn study_lays_the_same_board(studied: Options, sample: Sample, single: Options) {
-  require single.seed == sample.seed
-  require single.angle is some(angle)
-    and identical(angle.degrees, F64.from_decimal(sample.angle.units, -6))
+pub proof fn study_lays_the_same_board(
+  studied: Options,
+  angle: Degrees,
+  seed: u64,
+  single: Options,
+) {
+  require single.seed == seed
+  require single.angle is some(given)
+    and identical(given.degrees, F64.from_decimal(angle.units, -6))
   require single.points == studied.points, single.step == studied.step
   require single.pitch == studied.pitch,
     single.bundle_width == studied.bundle_width,
@@ -133,7 +138,7 @@ pub proof fn study_lays_the_same_board(studied: Options, sample: Sample, single:
   require single.width == studied.width,
     single.spacing == studied.spacing,
     single.planes == studied.planes
-  claim identical(sample.board(studied.board()), single.board())
+  claim identical(studied.board().laid_at(angle, seed), single.board())
 }
 
 // The laminate's constant reaches the board, and moves no bundle and no step. Nor does it make a

@@ -1,8 +1,6 @@
-// Which boards a study tries.
-import ./board { Board }
+// Which boards a study tries, and at which angles.
 import ./direction { Direction }
 import ./units { Angle, Degrees, Picoseconds }
-import ./weave { Weave }
 
 pub type BoardCount = Int where 1 <= it <= 10_000, "has to be from 1 to 10,000"
 pub type Tolerance = Degrees where 0 <= it <= 360, "has to be from 0 to 360"
@@ -23,32 +21,24 @@ pub data Plan {
   budget: Budget? = none,
 } where angles.size > 0, has_seeds(first_seed, boards)
 
-// One try of a board, as the `--angle` and `--seed` of a single run would name it.
-pub data Sample { angle: Degrees, seed: u64 }
-
 spec fn is_rounded_toward_zero(quotient: Int, dividend: Int, divisor: Int) -> Bool {
   left_over = dividend - quotient * divisor
   if dividend >= 0 { 0 <= left_over < divisor } else { -divisor < left_over <= 0 }
 }
 
-// Returns the board with this index, counted from 0, at its place in the spread about an angle.
-pub fn Plan.sample(self, angle: Angle, index: Int) -> Sample {
-  require 0 <= index < @boards
-  claim result.seed == @first_seed + index
+// Several boards are spread evenly across the tolerance about an angle. Returns the place of the
+// one with this index, counted from 0.
+fn Plan.spread_angle(self, angle: Angle, index: Int) -> Degrees {
+  require @boards > 1, 0 <= index < @boards
 
   // No board lies outside the tolerance.
-  spec moved = result.angle.units - angle.units
+  spec moved = result.units - angle.units
   claim moved.abs() <= @tolerance.units
-  claim if @boards == 1 {
-    moved == 0
-  } else {
-    is_rounded_toward_zero(moved, @tolerance.units * (2 * index - (@boards - 1)), @boards - 1)
-  }
+  claim is_rounded_toward_zero(moved, @tolerance.units * (2 * index - (@boards - 1)), @boards - 1)
 
-  // The boards spread evenly across the tolerance. Division rounds toward zero.
+  // Division rounds toward zero.
   gaps = @boards - 1
-  offset = if gaps == 0 { 0 } else { @tolerance.units * (2 * index - gaps) / gaps }
-  Sample { angle: angle + Degrees.units(offset), seed: @first_seed + u64(index) }
+  angle + Degrees.units(@tolerance.units * (2 * index - gaps) / gaps)
 }
 
 // In millionths of a degree.
@@ -86,7 +76,7 @@ spec fn Plan.is_placed(self, angle: Angle, index: Int, tried: Degrees) -> Bool {
     or if @boards == 1 {
       (tried.units - angle.units).abs() == @tolerance.units
     } else {
-      tried == @sample(angle, index).angle
+      tried == @spread_angle(angle, index)
     }
 }
 
@@ -98,7 +88,7 @@ pub spec fn Plan.is_tried(self, angle: Angle, index: Int, tried: Degrees) -> Boo
 }
 
 // Returns the angles at which a board is tried, each once, lowest first.
-pub fn Plan.tries(self, angle: Angle, index: Int) -> List<Degrees> {
+pub fn Plan.angles_to_try(self, angle: Angle, index: Int) -> List<Degrees> {
   require 0 <= index < @boards
   claim every tried: Degrees { result.has(tried) == @is_tried(angle, index, tried) }
   claim every at in 1..result.size { result[at - 1] < result[at] }
@@ -107,30 +97,23 @@ pub fn Plan.tries(self, angle: Angle, index: Int) -> List<Degrees> {
   claim if @tolerance == 0 { result.size == 1 and result[0] == angle }
 
   (low, high) = (angle - @tolerance, angle + @tolerance)
-  var tries: List<Degrees> = if @boards == 1 {
+  var angles: List<Degrees> = if @boards == 1 {
     [low, angle, high]
   } else {
-    [angle, @sample(angle, index).angle]
+    [angle, @spread_angle(angle, index)]
   }
 
   for done, direction in @directions {
     invariant every tried: Degrees {
-      tries.has(tried)
+      angles.has(tried)
         == (@is_placed(angle, index, tried)
           or (low <= tried <= high and any each in @directions[..done] { lines_up(each, tried) }))
     }
 
-    tries += lined_up(direction, low, high)
+    angles += lined_up(direction, low, high)
   }
 
-  tries.sort()
-  tries.dedup()
-  tries
-}
-
-// Lays a design at this angle, on this seed's cloth.
-pub fn Sample.board(self, design: Board) -> Board {
-  // This is the float that a single run reads from the angle's text.
-  angle = F64.from_decimal(@angle.units, -6)
-  Board { ..design, weave: Weave(design.weave.cloth, @seed), angle }
+  angles.sort()
+  angles.dedup()
+  angles
 }

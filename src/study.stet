@@ -1,21 +1,18 @@
 // Walks every try of a plan's boards, and chooses an angle.
 import parallel
 import ./board { Board }
-import ./plan { Plan, Sample }
+import ./plan { Plan }
 import ./units { Angle, Degrees, Femtoseconds }
 
-// One try of a board, and the size of its skew.
-data Trial { sample: Sample, size: Femtoseconds }
+// One walk of a board: the `--angle` and `--seed` that a single run would take, and the size of its
+// skew.
+pub data Try { angle: Degrees, seed: u64, size: Femtoseconds }
 
-// How the boards at one angle came out. `worst` and `median` are sizes of skew.
-// `over_budget` counts boards, and is none if there's no budget.
-pub data Outcome {
-  angle: Angle,
-  worst_board: Sample,
-  worst: Femtoseconds,
-  median: Femtoseconds,
-  over_budget: Int?,
-}
+pub fn Try.board(self, design: Board) -> Board { design.laid_at(@angle, @seed) }
+
+// How the boards at one of the plan's angles came out. `worst` is the worst board's worst try, and
+// `median` is a size of skew. `over_budget` counts boards, and is none if there's no budget.
+pub data Outcome { angle: Angle, worst: Try, median: Femtoseconds, over_budget: Int? }
 
 fn Outcome.meets_budget(self) -> Bool { @over_budget == 0 }
 
@@ -39,13 +36,12 @@ fn median_of(sizes: [Femtoseconds]) -> Femtoseconds {
 }
 
 // Says whether an outcome is right for boards whose worst tries are these.
-spec fn Outcome.sums_up(self, plan: Plan, trials: [Trial]) -> Bool {
-  sizes = trials.map(trial => trial.size)
-  at = @worst_board.seed - plan.first_seed
+spec fn Outcome.sums_up(self, plan: Plan, tries: [Try]) -> Bool {
+  sizes = tries.map(each => each.size)
+  at = @worst.seed - plan.first_seed
   sizes.size == plan.boards
     and is_worst(sizes, at)
-    and @worst == sizes[at]
-    and @worst_board == trials[at].sample
+    and @worst == tries[at]
     and is_median(sizes, @median)
     and if plan.budget is some(budget) {
       @over_budget is some(count) and count == sizes.count(size => size > budget.units)
@@ -55,64 +51,64 @@ spec fn Outcome.sums_up(self, plan: Plan, trials: [Trial]) -> Bool {
 }
 
 // Takes each board's worst try, in the order of their seeds.
-fn Outcome.new(plan: Plan, angle: Angle, trials: [Trial]) -> Outcome {
-  require trials.size == plan.boards
-  proved require every index, trial in trials { trial.sample.seed == plan.first_seed + index }
-  claim result.angle == angle and result.sums_up(plan, trials)
+fn Outcome.new(plan: Plan, angle: Angle, tries: [Try]) -> Outcome {
+  require tries.size == plan.boards
+  proved require every index, worst in tries { worst.seed == plan.first_seed + index }
+  claim result.angle == angle and result.sums_up(plan, tries)
 
-  sizes = trials.map(trial => trial.size)
+  sizes = tries.map(each => each.size)
   worst = sizes.find_max_by(size => size) else panic("a study has a board")
   Outcome {
     angle,
-    worst_board: trials[worst].sample,
-    worst: sizes[worst],
+    worst: tries[worst],
     median: median_of(sizes),
     over_budget: plan.budget.map(budget => sizes.count(size => size > budget.units)),
   }
 }
 
-fn skew_size(design: Board, sample: Sample) -> Femtoseconds {
-  sample.board(design).totals().skew.abs()
+fn skew_size(design: Board, angle: Degrees, seed: u64) -> Femtoseconds {
+  design.laid_at(angle, seed).totals().skew.abs()
 }
 
 // Tries one board, and returns the try with the largest skew. In a tie, it has the lowest angle.
-fn worst_try(design: Board, plan: Plan, angle: Angle, index: Int) -> Trial {
+fn worst_try(design: Board, plan: Plan, angle: Angle, index: Int) -> Try {
   require 0 <= index < plan.boards
-  claim result.sample.seed == plan.first_seed + index
-  claim plan.is_tried(angle, index, result.sample.angle)
-  claim result.size == skew_size(design, result.sample)
+  claim result.seed == plan.first_seed + index
+  claim plan.is_tried(angle, index, result.angle)
+  claim result.size == skew_size(design, result.angle, result.seed)
   claim every tried: Degrees {
     if plan.is_tried(angle, index, tried) {
-      size = skew_size(design, Sample { ..result.sample, angle: tried })
-      if tried < result.sample.angle { size < result.size } else { size <= result.size }
+      size = skew_size(design, tried, result.seed)
+      if tried < result.angle { size < result.size } else { size <= result.size }
     }
   }
 
-  trials = plan.tries(angle, index).map(tried => {
-    sample = Sample { angle: tried, seed: plan.first_seed + u64(index) }
-    Trial { sample, size: skew_size(design, sample) }
+  seed = plan.first_seed + u64(index)
+  tries = plan.angles_to_try(angle, index).map(tried => {
+    Try { angle: tried, seed, size: skew_size(design, tried, seed) }
   })
 
-  trials.max_by(trial => trial.size) else panic("a board is tried at the angle itself")
+  tries.max_by(each => each.size) else panic("a board is tried at the angle itself")
 }
 
 // Each board's worst try at this angle.
-spec fn trials_at(design: Board, plan: Plan, angle: Angle) -> [Trial] {
+spec fn worst_tries(design: Board, plan: Plan, angle: Angle) -> [Try] {
   range_list(0, plan.boards).map(index => worst_try(design, plan, angle, index))
 }
 
 spec fn is_within_budget(design: Board, plan: Plan, angle: Angle) -> Bool {
   plan.budget is some(budget)
-    and every trial in trials_at(design, plan, angle) { trial.size <= budget.units }
+    and every worst in worst_tries(design, plan, angle) { worst.size <= budget.units }
 }
 
-fn try_angle(design: Board, plan: Plan, angle: Angle) -> Outcome {
-  claim result.angle == angle and result.sums_up(plan, trials_at(design, plan, angle))
+// Tries every board at one of the plan's angles.
+fn outcome_at(design: Board, plan: Plan, angle: Angle) -> Outcome {
+  claim result.angle == angle and result.sums_up(plan, worst_tries(design, plan, angle))
   claim result.meets_budget() == is_within_budget(design, plan, angle)
 
-  trials = parallel.filled_by(plan.boards, index => worst_try(design, plan, angle, index))
-  prove trials == trials_at(design, plan, angle)
-  Outcome(plan, angle, trials)
+  tries = parallel.filled_by(plan.boards, index => worst_try(design, plan, angle, index))
+  prove tries == worst_tries(design, plan, angle)
+  Outcome(plan, angle, tries)
 }
 
 // Turning wastes panel, so the angle nearest 0 comes first, and then the positive one.
@@ -127,7 +123,8 @@ spec fn is_preferred(chosen: Outcome, other: Outcome) -> Bool {
     other.over_budget != 0 or turns_no_further
   } else {
     other.over_budget != 0
-      and (chosen.worst < other.worst or (chosen.worst == other.worst and turns_no_further))
+      and (chosen.worst.size < other.worst.size
+        or (chosen.worst.size == other.worst.size and turns_no_further))
   }
 }
 
@@ -137,7 +134,7 @@ fn choose(outcomes: [Outcome]) -> Outcome {
   meeting = outcomes.filter(each => each.meets_budget())
   if meeting.min_by(each => turn(each.angle)) is some(nearest) { return nearest }
 
-  outcomes.min_by(each => (each.worst, turn(each.angle))) else panic("a study has an angle")
+  outcomes.min_by(each => (each.worst.size, turn(each.angle))) else panic("a study has an angle")
 }
 
 // There's an outcome for each of the plan's angles.
@@ -153,21 +150,22 @@ pub fn Study.new(design: Board, plan: Plan) -> Study {
   claim identical(result.plan, plan) and result.outcomes.size == plan.angles.size
   claim every at, angle in plan.angles {
     result.outcomes[at].angle == angle
-      and result.outcomes[at].sums_up(plan, trials_at(design, plan, angle))
+      and result.outcomes[at].sums_up(plan, worst_tries(design, plan, angle))
   }
 
   claim result.outcomes.has(result.chosen)
   claim every other in result.outcomes { is_preferred(result.chosen, other) }
 
   // The board that's named has the worst skew that's given.
-  claim skew_size(design, result.chosen.worst_board) == result.chosen.worst
+  spec named = result.chosen.worst
+  claim skew_size(design, named.angle, named.seed) == named.size
 
   // A budget is met just when some angle has no board over it, and then the chosen angle has none.
   spec is_met = plan.budget is not none and not result.misses_budget()
   claim is_met == any angle in plan.angles { is_within_budget(design, plan, angle) }
   claim if is_met { is_within_budget(design, plan, result.chosen.angle) }
 
-  outcomes = parallel.map(plan.angles, angle => try_angle(design, plan, angle))
+  outcomes = parallel.map(plan.angles, angle => outcome_at(design, plan, angle))
   Study { plan, outcomes, chosen: choose(outcomes) }
 }
 
@@ -175,7 +173,7 @@ pub fn Study.new(design: Board, plan: Plan) -> Study {
 pub fn Study.misses_budget(self) -> Bool { @plan.budget is not none and not @chosen.meets_budget() }
 
 spec fn is_no_better(outcome: Outcome, other: Outcome) -> Bool {
-  outcome.worst >= other.worst
+  outcome.worst.size >= other.worst.size
     and outcome.median >= other.median
     and (outcome.over_budget else 0) >= (other.over_budget else 0)
 }
@@ -195,20 +193,14 @@ pub proof fn tolerance_hides_nothing(design: Board, plan: Plan) {
       prove every at in 0..plan.angles.size {
         is_no_better(loose.outcomes[at], exact.outcomes[at])
       } by {
-        trials = trials_at(design, plan, plan.angles[at])
-        exact_trials = trials_at(design, exact_plan, plan.angles[at])
-        prove every index, trial in trials { trial.size >= exact_trials[index].size } by {
-          prove exact_trials[index].sample.angle == plan.angles[at]
+        tries = worst_tries(design, plan, plan.angles[at])
+        exact_tries = worst_tries(design, exact_plan, plan.angles[at])
+        prove every index, worst in tries { worst.size >= exact_tries[index].size } by {
+          prove exact_tries[index].angle == plan.angles[at]
           prove plan.is_tried(plan.angles[at], index, plan.angles[at])
         }
 
-        larger_sizes_are_no_better(
-          plan,
-          loose.outcomes[at],
-          trials,
-          exact.outcomes[at],
-          exact_trials,
-        )
+        larger_sizes_are_no_better(plan, loose.outcomes[at], tries, exact.outcomes[at], exact_tries)
       }
     }
   }
@@ -217,28 +209,27 @@ pub proof fn tolerance_hides_nothing(design: Board, plan: Plan) {
 proof fn larger_sizes_are_no_better(
   plan: Plan,
   outcome: Outcome,
-  trials: [Trial],
+  tries: [Try],
   other: Outcome,
-  others: [Trial],
+  others: [Try],
 ) {
-  require outcome.sums_up(plan, trials), other.sums_up(plan, others)
-  require every at, trial in trials { trial.size >= others[at].size }
+  require outcome.sums_up(plan, tries), other.sums_up(plan, others)
+  require every at, worst in tries { worst.size >= others[at].size }
   claim is_no_better(outcome, other)
 
-  sizes = trials.map(trial => trial.size)
-  smaller = others.map(trial => trial.size)
-  counts_follow_sizes(sizes, smaller, outcome.median, other.median)
-  if plan.budget is some(budget) { counts_follow_sizes(sizes, smaller, budget.units, 0) }
+  sizes = tries.map(each => each.size)
+  smaller = others.map(each => each.size)
+  no_fewer_exceed(sizes, smaller, outcome.median)
+  if plan.budget is some(budget) { no_fewer_exceed(sizes, smaller, budget.units) }
 }
 
-proof fn counts_follow_sizes(sizes: [Int], smaller: [Int], low: Int, high: Int) {
+// If each size is at least its match in `smaller`, then at least as many exceed any limit. That
+// keeps the number over a budget from falling, and the median too.
+proof fn no_fewer_exceed(sizes: [Int], smaller: [Int], limit: Int) {
   require sizes.size == smaller.size, every at, size in sizes { size >= smaller[at] }
-  claim sizes.count(size => size > low) >= smaller.count(size => size > low)
-  claim if low < high {
-    sizes.count(size => size <= low) <= smaller.count(size => size < high)
-  }
+  claim sizes.count(size => size > limit) >= smaller.count(size => size > limit)
 
   if sizes.size > 0 {
-    counts_follow_sizes(sizes[..sizes.size - 1], smaller[..sizes.size - 1], low, high)
+    no_fewer_exceed(sizes[..sizes.size - 1], smaller[..sizes.size - 1], limit)
   }
 }

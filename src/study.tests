@@ -2,13 +2,12 @@ import ./plan { Budget }
 
 fn outcome_of(sizes: [Femtoseconds], budget: Budget? = none) -> Outcome {
   plan = Plan { angles: [2], boards: sizes.size, first_seed: 10, budget }
-  trials = List.filled_by(sizes.size, at => Trial { sample: plan.sample(2, at), size: sizes[at] })
-  Outcome(plan, 2, trials)
+  tries = List.filled_by(sizes.size, at => Try { angle: 2, seed: 10 + u64(at), size: sizes[at] })
+  Outcome(plan, 2, tries)
 }
 
 test "the worst board has the lowest seed in a tie" {
-  outcome = outcome_of([3, 9, 1, 9])
-  expect outcome.worst == 9 and outcome.worst_board == Sample { angle: 2, seed: 11 }
+  expect outcome_of([3, 9, 1, 9]).worst == Try { angle: 2, seed: 11, size: 9 }
 }
 
 test "the median is the middle size, or the larger of the middle two" {
@@ -21,9 +20,7 @@ test "the median is the middle size, or the larger of the middle two" {
 // Takes each angle, and its worst skew.
 fn chosen_angle(worsts: [(Angle, Femtoseconds)], budget: Budget? = none) -> Angle {
   plan = Plan { angles: worsts.map(each => each.0), boards: 1, first_seed: 1, budget }
-  outcomes = worsts.map(((angle, size)) => {
-    Outcome(plan, angle, [Trial { sample: plan.sample(angle, 0), size }])
-  })
+  outcomes = worsts.map(((angle, size)) => { Outcome(plan, angle, [Try { angle, seed: 1, size }]) })
 
   choose(outcomes).angle
 }

@@ -94,31 +94,31 @@ pub fn main_headings(segments: [Segment]) -> List<Int> {
 }
 
 // Returns the angles at which a board is tried, lowest first.
-fn Choices.tries(self, angle: Int, index: Int) -> List<Int> {
+fn Choices.angles_to_try(self, angle: Int, index: Int) -> List<Int> {
   last = @boards - 1
-  var tries: List<Int> = [angle]
+  var angles: List<Int> = [angle]
   if last == 0 {
-    tries += [angle - @tolerance, angle + @tolerance]
+    angles += [angle - @tolerance, angle + @tolerance]
   } else {
     reach = @tolerance * (2 * index - last).abs() / last
-    tries.push(if 2 * index < last { angle - reach } else { angle + reach })
+    angles.push(if 2 * index < last { angle - reach } else { angle + reach })
   }
 
   for own in main_headings(route.segments(@points())) {
     for quarters in -10..=10 {
       lined_up = quarters * 90_000_000 - own
-      if (lined_up - angle).abs() <= @tolerance { tries.push(lined_up) }
+      if (lined_up - angle).abs() <= @tolerance { angles.push(lined_up) }
     }
   }
 
-  Set.of(tries).keys().sorted()
+  Set.of(angles).keys().sorted()
 }
 
 data SingleRun { arguments: Text, summary: Text, warnings: Text, size: Int }
 
 // Runs a board's worst try.
 fn Choices.single_run(self, angle: Int, index: Int) -> SingleRun {
-  tries = @tries(angle, index).map(tried => (tried, @size_at(tried, index)))
+  tries = @angles_to_try(angle, index).map(tried => (tried, @size_at(tried, index)))
   (turned, size) = tries.sorted_by(each => -each.1)[0]
   arguments = "--angle {degrees(turned)} --seed {Int(@seed) + index}"
   CommandResult { stdout: summary, stderr: warnings, .. } = @run(arguments)

@@ -27,14 +27,14 @@ pub fn text(totals: Totals) -> Text {
 }
 
 fn outcome_line(outcome: Outcome, boards: Int) -> Text {
-  sizes = "worst {picoseconds_text(outcome.worst)}, median {picoseconds_text(outcome.median)}"
+  sizes = "worst {picoseconds_text(outcome.worst.size)}, median {picoseconds_text(outcome.median)}"
   line = "angle {degrees_text(outcome.angle)}: {sizes}"
   over = outcome.over_budget else return line
   "{line}, {over.with_commas()} of {boards.with_commas()} over budget"
 }
 
 fn choice_line(chosen: Outcome) -> Text {
-  board = "--angle {degrees_text(chosen.worst_board.angle)} --seed {chosen.worst_board.seed}"
+  board = "--angle {degrees_text(chosen.worst.angle)} --seed {chosen.worst.seed}"
   "chosen   angle {degrees_text(chosen.angle)}, whose worst board is {board}"
 }
 
