@@ -1,10 +1,10 @@
 // One board: a pair, routed over a piece of cloth. Walking it gives the pair's skew.
 import vectors { Vec2 }
 import extra/space
-import ./laminate { Dk, Laminate }
+import ./laminate { Dk, Laminate, Mixture }
 import ./route { Place, Segment, Span, places, places_in, places_start }
 import ./stripline { Stripline }
-import ./totals { LegTiming, Timing, Totals }
+import ./totals { LegTiming, Stride, Timing, Totals }
 import ./units { Degrees, Femtoseconds, Length, Nanometers }
 import ./weave { Share, Weave }
 
@@ -58,14 +58,14 @@ pub data Reading { dk: Dk, ohms: F64, timing: LegTiming }
 pub data Step { start: Nanometers, length: Nanometers, p: Reading, n: Reading, skew: Femtoseconds }
 
 // The cloth's share of glass under a leg, in the middle of a place. It's written apart from
-// `dk_at`, so that a slip there can't change the claims too.
+// `mixture_at`, so that a slip there can't change the claims too.
 spec fn Board.share_in(self, place: Place, leg: Leg) -> Share {
   middle = @track(place.segment).position(leg, F64(place.from + place.to) / 2.0)
   @weave.glass_share(middle, @line.width)
 }
 
 spec fn Board.dk_in(self, place: Place, leg: Leg) -> Dk {
-  @laminate.local_dk(@laminate.scaled_share(@weave.cloth, @share_in(place, leg)).share)
+  @laminate.mixture(@weave.cloth, @share_in(place, leg)).dk
 }
 
 // Says whether the laminate asks for more than all glass under either leg.
@@ -194,20 +194,19 @@ fn Board.walk_segment(self, segment: Segment, edit totals: Totals, visit: fn(Ste
     invariant report.calls.size == index and is_latest_skew(totals.skew, old totals.skew)
 
     span = segment.span(@step, index)
-    (p_dk, p_loses_glass) = @dk_at(track, :p, span)
-    (n_dk, n_loses_glass) = @dk_at(track, :n, span)
+    p = @mixture_at(track, :p, span)
+    n = @mixture_at(track, :n, span)
     start = totals.length
-    timing = totals.add(
-      span.length,
-      stripline.slowness(p_dk),
-      stripline.slowness(n_dk),
-      p_loses_glass or n_loses_glass,
-    )
+    timing = totals.add(Stride(span.length, p, n))
+
+    // This is the new part of the invariant. Saying so keeps its proof quick.
+    prove @is_timed_at(timing, along[index])
+
     step = Step {
       start,
       length: span.length,
-      p: Reading { dk: p_dk, ohms: stripline.ohms(vacuum_ohms, p_dk), timing: timing.p },
-      n: Reading { dk: n_dk, ohms: stripline.ohms(vacuum_ohms, n_dk), timing: timing.n },
+      p: Reading { dk: p.dk, ohms: stripline.ohms(vacuum_ohms, p.dk), timing: timing.p },
+      n: Reading { dk: n.dk, ohms: stripline.ohms(vacuum_ohms, n.dk), timing: timing.n },
       skew: totals.skew,
     }
 
@@ -215,22 +214,20 @@ fn Board.walk_segment(self, segment: Segment, edit totals: Totals, visit: fn(Ste
   }
 }
 
-// Returns the dielectric constant under a leg, in the middle of a step, and whether glass was left
-// out there.
-fn Board.dk_at(self, track: Track, leg: Leg, span: Span) -> (Dk, Bool) {
-  claim min(@laminate.glass, @laminate.resin) <= result.0 <= max(@laminate.glass, @laminate.resin)
+// Returns what lies under a leg, in the middle of a step.
+fn Board.mixture_at(self, track: Track, leg: Leg, span: Span) -> Mixture {
+  claim min(@laminate.glass, @laminate.resin) <= result.dk <= max(@laminate.glass, @laminate.resin)
 
   middle = track.position(leg, F64(2 * span.start + span.length) / 2.0)
-  scaled = @laminate.scaled_share(@weave.cloth, @weave.glass_share(middle, @line.width))
-  (@laminate.local_dk(scaled.share), scaled.loses_glass)
+  @laminate.mixture(@weave.cloth, @weave.glass_share(middle, @line.width))
 }
 
-// With the cloth's own mean, a leg meets the constant that it would with no overall one.
+// With the cloth's own mean, a leg meets the mixture that it would with no overall constant.
 pub proof fn own_mean_changes_nothing(board: Board, track: Track, leg: Leg, span: Span) {
   require board.laminate.has_own_mean(board.weave.cloth)
 
   plain = Board { ..board, laminate: Laminate { ..board.laminate, overall: none } }
-  claim if board.dk_at(track, leg, span) returns scaled {
-    if plain.dk_at(track, leg, span) returns unscaled { scaled == unscaled }
+  claim if board.mixture_at(track, leg, span) returns scaled {
+    if plain.mixture_at(track, leg, span) returns unscaled { scaled == unscaled }
   }
 }

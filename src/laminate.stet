@@ -17,26 +17,42 @@ pub fn is_mixture(dk: Dk, glass: Dk, resin: Dk) -> Bool {
 pub data Laminate { glass: Dk, resin: Dk, overall: Dk? = none }
   where is_mixture(overall else resin, glass, resin)
 
-// A mean share of glass, as a numerator and a denominator.
-spec fn own_mean(cloth: Cloth) -> (Int, Int) {
-  (2 * cloth.bundle_width.units, 3 * cloth.pitch.units)
+// What lies under one leg in one step. No place can be more than all glass, so if the laminate asks
+// for more there, the rest is left out of `dk`, and `loses_glass` says so.
+pub data Mixture { dk: Dk, loses_glass: Bool }
+
+spec data Fraction { numerator: Int, denominator: Int }
+
+// The mean share of glass that the cloth has by itself.
+spec fn own_mean(cloth: Cloth) -> Fraction {
+  Fraction { numerator: 2 * cloth.bundle_width.units, denominator: 3 * cloth.pitch.units }
 }
 
-spec fn Laminate.wanted_mean(self, overall: Dk) -> (Int, Int) {
+// The mean share of glass that gives this overall constant.
+spec fn Laminate.wanted_mean(self, overall: Dk) -> Fraction {
   if @glass > @resin {
-    (overall.units - @resin.units, @glass.units - @resin.units)
+    Fraction { numerator: overall.units - @resin.units, denominator: @glass.units - @resin.units }
   } else {
-    (@resin.units - overall.units, @resin.units - @glass.units)
+    Fraction { numerator: @resin.units - overall.units, denominator: @resin.units - @glass.units }
   }
 }
 
-// Says whether `scaled` is `share` times `wanted` over `own`, to the nearest whole number with
-// halves up, or all glass if that's more.
-spec fn is_scaled(share: Share, scaled: Share, wanted: (Int, Int), own: (Int, Int)) -> Bool {
-  doubled = 2 * share * wanted.0 * own.1
-  divisor = wanted.1 * own.0
-  (2 * scaled - 1) * divisor <= doubled
-    and (doubled < (2 * scaled + 1) * divisor or scaled == whole_share)
+// A share times the wanted mean over the cloth's own, before it's rounded.
+spec fn Laminate.exactly_scaled(self, overall: Dk, cloth: Cloth, share: Share) -> Fraction {
+  (wanted, own) = (@wanted_mean(overall), own_mean(cloth))
+  Fraction {
+    numerator: share * wanted.numerator * own.denominator,
+    denominator: wanted.denominator * own.numerator,
+  }
+}
+
+// Halves round up, so a fraction rounds to more than `whole` just if it's at least half more.
+spec fn Fraction.rounds_above(self, whole: Int) -> Bool {
+  2 * @numerator >= (2 * whole + 1) * @denominator
+}
+
+spec fn Fraction.rounds_to(self, whole: Int) -> Bool {
+  @rounds_above(whole - 1) and not @rounds_above(whole)
 }
 
 // Says whether the overall constant is just what this cloth averages anyway.
@@ -46,48 +62,55 @@ pub spec fn Laminate.has_own_mean(self, cloth: Cloth) -> Bool {
       == (@glass.units - @resin.units) * 2 * cloth.bundle_width.units
 }
 
-// Says whether this share, once it's scaled and rounded, is more than all glass.
+// Says whether this share, once it's scaled and rounded, is more than all glass, which is a million
+// millionths.
 pub spec fn Laminate.asks_too_much(self, cloth: Cloth, share: Share) -> Bool {
   overall = @overall else return false
-  (wanted, own) = (@wanted_mean(overall), own_mean(cloth))
-  @glass != @resin and 2 * share * wanted.0 * own.1 >= 2_000_001 * wanted.1 * own.0
+  @glass != @resin and @exactly_scaled(overall, cloth, share).rounds_above(1_000_000)
 }
 
-// `loses_glass` says that the share would have been more than all glass.
-pub data Scaled { share: Share, loses_glass: Bool = false }
-
-// Scales the cloth's share of glass at one place, by the mean share that `overall` calls for over
-// the cloth's own mean.
-pub fn Laminate.scaled_share(self, cloth: Cloth, share: Share) -> Scaled {
-  claim if @overall is some(given) and @glass != @resin {
-    is_scaled(share, result.share, @wanted_mean(given), own_mean(cloth))
-  } else {
-    result.share == share
-  }
-
+// Returns the mixture at a place where the cloth has this share of glass.
+pub fn Laminate.mixture(self, cloth: Cloth, share: Share) -> Mixture {
+  claim result.dk == @local_dk(min(@scaled_share(cloth, share), 1_000_000))
   claim result.loses_glass == @asks_too_much(cloth, share)
 
-  // Asking for the cloth's own mean changes nothing, and no glass appears where the cloth has none.
-  claim if @has_own_mean(cloth) { result.share == share and not result.loses_glass }
-  claim if share == 0 { result.share == 0 }
+  // Asking for the cloth's own mean changes nothing.
+  claim if @has_own_mean(cloth) { result.dk == @local_dk(share) and not result.loses_glass }
   claim never panics
 
-  overall = @overall else return Scaled { share }
+  scaled = @scaled_share(cloth, share)
+  if scaled > whole_share { return Mixture { dk: @glass, loses_glass: true } }
+  Mixture { dk: @local_dk(scaled), loses_glass: false }
+}
+
+// Scales the cloth's share of glass at one place, by the mean share that `overall` calls for over
+// the cloth's own mean. The result is in millionths, and may be more than all glass.
+fn Laminate.scaled_share(self, cloth: Cloth, share: Share) -> Size {
+  claim if @overall is some(given) and @glass != @resin {
+    @exactly_scaled(given, cloth, share).rounds_to(result)
+  } else {
+    result == share
+  }
+
+  claim if @has_own_mean(cloth) { result == share }
+
+  // No glass appears where the cloth has none.
+  claim if share == 0 { result == 0 }
+  claim never panics
+
+  overall = @overall else return share
 
   // Any amount of glass gives the same constant.
-  if @glass == @resin { return Scaled { share } }
+  if @glass == @resin { return share }
 
   // A lens fills 2/3 of its box, so the cloth's own mean is 2/3 of its bundle width over its pitch.
   dividend = i128(share) * (overall.units - @resin.units).abs() * 3 * cloth.pitch.units
   divisor = i128((@glass.units - @resin.units).abs()) * 2 * cloth.bundle_width.units
-  scaled = (dividend + divisor / 2) / divisor
-
-  // No place can be more than all glass, so what doesn't fit is left out.
-  Scaled { share: Int(min(scaled, whole_share)), loses_glass: scaled > whole_share }
+  Int((dividend + divisor / 2) / divisor)
 }
 
 // Returns the mean of the two constants, weighted by volume, to the nearest millionth.
-pub fn Laminate.local_dk(self, glass_share: Share) -> Dk {
+fn Laminate.local_dk(self, glass_share: Share) -> Dk {
   claim min(@glass, @resin) <= result <= max(@glass, @resin)
   claim if glass_share == 0 { result == @resin }
   claim if glass_share == whole_share { result == @glass }

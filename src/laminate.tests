@@ -1,8 +1,8 @@
 // This cloth's own mean share is 0.4, so with these constants it averages 4.2.
 const cloth = Cloth { pitch: 0.5, bundle_width: 0.3, wander: 0.05 }
 
-fn scaled(share: Share, overall: Dk?, glass: Dk = 6, resin: Dk = 3) -> Share {
-  Laminate { glass, resin, overall }.scaled_share(cloth, share).share
+fn scaled(share: Share, overall: Dk?, glass: Dk = 6, resin: Dk = 3) -> Int {
+  Laminate { glass, resin, overall }.scaled_share(cloth, share)
 }
 
 test "a share is scaled by the wanted mean over the cloth's own" {
@@ -20,7 +20,10 @@ test "it's rounded to the nearest millionth, with halves up" {
 
 test "no place is more than all glass" {
   expect scaled(399_999, 6) == 999_998
-  expect scaled(each(400_000, 400_001, whole_share), 6) == whole_share
+
+  solid = Laminate { glass: 6, resin: 3, overall: 6 }
+  expect solid.mixture(cloth, 399_999).dk == 5.999994
+  expect solid.mixture(cloth, each(400_000, 400_001, whole_share)).dk == 6
 }
 
 test "glass is only lost if the rounded share is more than all glass" {
@@ -33,8 +36,8 @@ test "glass is only lost if the rounded share is more than all glass" {
     (500_000, 5.400001, false),
   )
 
-  expect Laminate { glass: 6, resin: 3, overall }.scaled_share(cloth, share)
-    == Scaled { share: whole_share, loses_glass }
+  expect Laminate { glass: 6, resin: 3, overall }.mixture(cloth, share)
+    == Mixture { dk: 6, loses_glass }
 }
 
 test "the cloth's own mean, no constant, or one material leaves a share alone" (share: Share) {
@@ -47,8 +50,9 @@ test "the largest and smallest sizes and constants are scaled exactly" {
   widest = Cloth { pitch: 10_000, bundle_width: 10_000, wander: 0 }
   thinnest = Cloth { ..widest, bundle_width: 0.000001 }
   all_glass = Laminate { glass: 1000, resin: 1, overall: 1000 }
-  expect all_glass.scaled_share(widest, 666_665).share == 999_998
-  expect all_glass.scaled_share(thinnest, 0).share == 0
-  expect all_glass.scaled_share(thinnest, each(1, whole_share)).share == whole_share
-  expect Laminate { ..all_glass, overall: 1.000001 }.scaled_share(thinnest, 1000).share == 15_015
+  expect all_glass.scaled_share(widest, 666_665) == 999_998
+  expect all_glass.scaled_share(thinnest, 0) == 0
+  expect all_glass.scaled_share(thinnest, whole_share) == 15_000_000_000_000_000
+  expect all_glass.mixture(thinnest, each(1, whole_share)).dk == 1000
+  expect Laminate { ..all_glass, overall: 1.000001 }.scaled_share(thinnest, 1000) == 15_015
 }

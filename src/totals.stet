@@ -1,7 +1,9 @@
-// Adds up the steps' delays in whole femtoseconds.
+// What a walk adds up to: its length, its delays in whole femtoseconds, and whether any step lost
+// glass.
 //
 // Rounding each step by itself would lose the delay of a fine walk, so each leg carries what's left
 // of a femtosecond into its next step.
+import ./laminate { Mixture }
 import ./route { SegmentLength }
 import ./stripline { Slowness }
 import ./units { Femtoseconds, Nanometers }
@@ -14,10 +16,23 @@ const half = 500_000_000
 
 type Carry = Int where 0 <= it < parts
 
+// A step that's still to be timed. `loses_glass` says that either leg's mixture does.
+pub data Stride { length: SegmentLength, p: Slowness, n: Slowness, loses_glass: Bool }
+
+// Unless this is inlined, a study takes about 2% longer.
+pub inline fn Stride.new(length: SegmentLength, p: Mixture, n: Mixture) -> Stride {
+  Stride {
+    length,
+    p: stripline.slowness(p.dk),
+    n: stripline.slowness(n.dk),
+    loses_glass: p.loses_glass or n.loses_glass,
+  }
+}
+
 // One leg's part in a step.
 pub data LegTiming { slowness: Slowness, delay: Femtoseconds }
 
-// `loses_glass` says that the laminate asked for more than all glass under either leg.
+// A stride, with the delay that each leg took.
 pub data Timing { length: SegmentLength, p: LegTiming, n: LegTiming, loses_glass: Bool }
 
 // `steps` is only there for the claims, so a walk of any length takes the same memory.
@@ -71,20 +86,15 @@ pub proof fn same_steps_give_same_skew(one: Totals, other: Totals) {
 pub fn Totals.new() -> Totals { Totals {} }
 
 // Adds a step, and returns its delays.
-pub fn Totals.add(
-  edit self,
-  length: SegmentLength,
-  p: Slowness,
-  n: Slowness,
-  loses_glass: Bool = false,
-) -> Timing {
+pub fn Totals.add(edit self, stride: Stride) -> Timing {
   claim @steps == old @steps + [result]
-  claim result.length == length and result.p.slowness == p and result.n.slowness == n
-  claim result.loses_glass == loses_glass
+  claim result.length == stride.length and result.loses_glass == stride.loses_glass
+  claim result.p.slowness == stride.p and result.n.slowness == stride.n
 
   // Time never runs backward.
   claim result.p.delay >= 0 and result.n.delay >= 0
 
+  Stride { length, p, n, loses_glass } = stride
   timing = Timing {
     length,
     p: time_leg(length, p, edit @p_carry),
@@ -110,11 +120,13 @@ fn time_leg(length: SegmentLength, slowness: Slowness, edit carry: Carry) -> Leg
 
 test "steps that each take under a femtosecond still add up" {
   var totals = Totals()
-  for _ in 0..1_000_000 { _ = totals.add(1, 6_700_600, 6_600_400) }
+  stride = Stride { length: 1, p: 6_700_600, n: 6_600_400, loses_glass: false }
+  for _ in 0..1_000_000 { _ = totals.add(stride) }
   expect totals.p_delay == 6701 and totals.n_delay == 6600 and totals.skew == 101
 }
 
 test "the longest and slowest step fits" {
   var totals = Totals()
-  expect totals.add(30_000_000_000, 110_000_000, 3_000_000).p.delay == 3_300_000_000
+  stride = Stride { length: 30_000_000_000, p: 110_000_000, n: 3_000_000, loses_glass: false }
+  expect totals.add(stride).p.delay == 3_300_000_000
 }
