@@ -10,8 +10,8 @@ import ./route
 import ./route_map
 import ./study { Study }
 import ./summary
-import ./totals { Totals }
 import ./units { Femtoseconds, Millimeters, degrees_text, millimeters_text }
+import ./warning { Warning }
 
 const style: Html = embed "style.html"
 
@@ -110,9 +110,9 @@ fn beside(frame: Frame) -> Frame {
 }
 
 // Draws the figure, once it has every step. In a study, the board is the chosen angle's worst.
-pub fn Figure.svg(self, board: Board, totals: Totals, studied: Study?) -> Text {
+pub fn Figure.svg(self, board: Board, warnings: [Warning], studied: Study?) -> Text {
   title = "Glass weave skew: {summary.skew_text(@skew)}"
-  var body = header(title, warnings(board, totals))
+  var body = header(title, warnings)
   body.add(picture_frame.heading("Route, and the weave's direction"))
   body.add(route_map.draw(board, @close_up.stretch, picture_frame))
   body.add(beside(picture_frame).heading("Close-up of the pair on the glass"))
@@ -158,25 +158,10 @@ fn Figure.skew_chart(self, frame: Frame) -> Html {
   svg
 }
 
-fn warnings(board: Board, totals: Totals) -> List<Str> {
-  var found = List<Str>()
-  if board.has_coarse_step() {
-    found.push("The step is more than a tenth of the pitch, so this skew may be far off.")
-  }
-
-  if totals.loses_glass {
-    found.push(
-      "--laminate asks for more glass than these bundles hold, so this skew may be too low"
-    )
-  }
-
-  found
-}
-
-fn header(title: Str, warning_texts: [Str]) -> Html {
+fn header(title: Str, warnings: [Warning]) -> Html {
   // There's room for one warning under the legend. A second moves the header up into the margin.
   row_height = 17.0
-  top = 42.0 - row_height * F64(max(warning_texts.size - 1, 0))
+  top = 42.0 - row_height * F64(max(warnings.size - 1, 0))
   var svg = label("title", left, top, title)
   for index, leg in Leg.all {
     x = left + F64(index) * 130.0
@@ -186,12 +171,15 @@ fn header(title: Str, warning_texts: [Str]) -> Html {
 
   note = "Pale bands hold every step. The lines over them are running means."
   svg.add(label("note", left + 260.0, top + 28.0, note))
-  for index, text in warning_texts { svg.add(warning(text, top + 47.0 + F64(index) * row_height)) }
+  for index, warning in warnings {
+    svg.add(warning_label(warning.in_picture(), top + 47.0 + F64(index) * row_height))
+  }
+
   svg
 }
 
 // This isn't styled by the style sheet, so that it leaves no trace in the other pictures.
-fn warning(text: Str, y: F64) -> Html {
+fn warning_label(text: Str, y: F64) -> Html {
   "<text class='warning' style='font-weight: bold; fill: #c00' x='{left}' y='{y}'>{text}</text>\n"
 }
 
