@@ -2,16 +2,14 @@
 # Gives -o every path of up to three names, on a real disk. One that can't be a file has to be
 # refused before any board is walked, with nothing changed. Any other has to be saved.
 set -eu
-
-stack_up='--pitch 0.42 --bundle-width 0.25 --glass 6.1 --resin 3 --width 0.1 --spacing 0.12'
+. "$(dirname "$0")/helpers.sh"
 
 # Either of these would run for hours.
 endless_run='--step 0.000001 -10000,0 10000,0'
 endless_study='--boards 10000 --angles 0:999e-3:1e-3 0,0 10000,0'
 
 names='folder file new to_folder to_file to_new . ..'
-top=$PWD
-"$PROGRAM" $stack_up -o plots.svg 0,0 1,0 > summary
+"$PROGRAM" $readme_board -o plots.svg 0,0 1,0 > summary
 
 # The working folder is deep enough that no path leaves the tree.
 make_tree() {
@@ -27,7 +25,7 @@ list_tree() { ls -AlR --full-time "$top/tree"; }
 
 expect_refused() {
   code=0
-  timeout 20 "$PROGRAM" $stack_up "$@" > "$top/printed" 2> "$top/errors" || code=$?
+  timeout 20 "$PROGRAM" $readme_board "$@" > "$top/printed" 2> "$top/errors" || code=$?
   if [ $code -ne 1 ]; then echo "exited with $code: $*"; exit 1; fi
   [ ! -s "$top/printed" ]
   [ "$(wc -l < "$top/errors")" -eq 1 ]
@@ -41,7 +39,7 @@ try() {
     expect_refused -o "$1" $endless_study
     [ "$(list_tree)" = "$before" ]
   else
-    "$PROGRAM" $stack_up -o "$1" 0,0 1,0 2>&1 | cmp "$top/summary" -
+    "$PROGRAM" $readme_board -o "$1" 0,0 1,0 2>&1 | cmp "$top/summary" -
     cmp "$top/plots.svg" "$1"
     make_tree
   fi
