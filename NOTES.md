@@ -44,7 +44,6 @@
 
 ### Output
 - The summary, which in a study is all of its text, is printed once the plots are saved. It goes to standard error whenever the plots' file is standard output, by any name.
-- A wrong command line exits with 2. If the plots can't be saved, it exits with 1 and prints no skew. If the summary can't be written to standard output, it exits with 101, or with 141 if a pipe was closed. A missed budget only gives 3 in place of 0.
 - A summary or a warning that can't be written to standard error goes unreported.
 - The early look at the plots' path covers the default, skew.svg, and refuses any path that ends in `/`, `/.` or `/..`. Bad permissions, and a link into a missing folder, only fail at the end.
 
